@@ -1,0 +1,80 @@
+// Reads a drawing as named boxes with sizes.
+import ./geometry { Axis, Rect }
+import ./mistake { Mistake }
+import ./outline { Outline }
+import ./words
+
+// A width or a height. If it doesn't stretch, it's exactly `least` pixels.
+pub data Extent { least: Size, stretches: Bool }
+
+pub data Sizing { width: Extent, height: Extent }
+
+pub fn Sizing.extent(self, axis: Axis) -> Extent {
+  match axis {
+    :across => @width
+    :down => @height
+  }
+}
+
+pub data DrawnBox { name: Text, area: Rect, sizing: Sizing }
+
+// Returns the boxes by their top left corners, line by line. No two have the same name.
+pub fn parse(lines: [Str], first_line: Int) -> List<DrawnBox> {
+  boxes = outline.trace(lines, first_line).map(traced => parse_box(traced))
+  var names = Set<Text>()
+  for box in boxes {
+    if not names.add(box.name) {
+      fail Mistake { line: box.area.down.start, message: "{box.name} is drawn twice in one layout" }
+    }
+  }
+
+  boxes
+}
+
+// What's written in a box.
+data Label { name: Text? = none, width: Extent? = none, height: Extent? = none }
+
+fn parse_box(traced: Outline) -> DrawnBox {
+  line = traced.area.down.start
+  var label = Label {}
+  for index, text in traced.inside {
+    for word in text.words() { label.add(word, line + 1 + index) }
+  }
+
+  name = label.name
+    else fail Mistake { line, message: "the box at column {traced.area.across.start} has no name" }
+
+  width = label.width else Extent { least: 1, stretches: true }
+  if width.stretches != traced.stretches_across {
+    fail Mistake {
+      line,
+      message: "{name} needs '-' edges and w=N, or '~' edges and no fixed width",
+    }
+  }
+
+  if label.height is some(height) and height.stretches == traced.stretches_down {
+    return DrawnBox { name, area: traced.area, sizing: Sizing { width, height } }
+  }
+
+  fail Mistake { line, message: "{name} needs '|' sides and h=N, or ':' sides and h>=N" }
+}
+
+fn Label.add(edit self, word: Str, line: Int) {
+  (key, some(digits)) =
+    word.cut('=') else return set_once(edit @name, words.parse_name(word, line), "name", line)
+
+  extent = Extent { least: words.parse_pixels(digits, 1, line), stretches: key.ends_with(">") }
+  match key {
+    "w" | "w>" => set_once(edit @width, extent, "width", line)
+    "h" | "h>" => set_once(edit @height, extent, "height", line)
+    else => fail Mistake { line, message: "'{word}' isn't a size: write w=N, w>=N, h=N or h>=N" }
+  }
+}
+
+fn set_once<T>(edit field: T?, take value: T, what: Str, line: Int) {
+  if field is not none {
+    fail Mistake { line, message: "a box can have only one {what}" }
+  }
+
+  field = value
+}

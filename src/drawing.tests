@@ -1,0 +1,48 @@
+// Parses a drawing of one box.
+fn box(label: Str, edge: Str, side: Str) -> DrawnBox {
+  border = "+{edge.repeat(label.size)}+"
+  middle = "{side}{label}{side}"
+  parse([border, middle, border], 1)[0]
+}
+
+fn refusal(label: Str, edge: Str = "~", side: Str = "|") -> Text {
+  _ = box(label, edge, side) catch mistake { return "{mistake.line}: {mistake.message}" }
+  "accepted"
+}
+
+test "sizes are fixed or minimums" {
+  expect box("h=250 advert w=300", "-", "|").sizing == Sizing {
+    width: Extent { least: 300, stretches: false },
+    height: Extent { least: 250, stretches: false },
+  }
+
+  expect box("lead w>=200 h>=90", "~", ":").sizing == Sizing {
+    width: Extent { least: 200, stretches: true },
+    height: Extent { least: 90, stretches: true },
+  }
+
+  expect box("lead h=9", "~", "|").sizing.width == Extent { least: 1, stretches: true }
+}
+
+test "sizes have to agree with the edges" {
+  about_width = "1: a needs '-' edges and w=N, or '~' edges and no fixed width"
+  expect refusal(each("a h=9", "a h=9 w>=5"), edge: "-") == about_width
+  expect refusal("a h=9 w=5", edge: "~") == about_width
+
+  about_height = "1: a needs '|' sides and h=N, or ':' sides and h>=N"
+  expect refusal(each("a", "a h>=9"), side: "|") == about_height
+  expect refusal(each("a", "a h=9"), side: ":") == about_height
+}
+
+test "a label has one name and no unknown words" {
+  expect refusal("h=9") == "1: the box at column 1 has no name"
+  expect refusal("top story h=9") == "2: a box can have only one name"
+  expect refusal("a h=9 h=8") == "2: a box can have only one height"
+  expect refusal("a x=9") == "2: 'x=9' isn't a size: write w=N, w>=N, h=N or h>=N"
+  expect refusal("a h=0") == "2: '0' isn't a number of pixels from 1 to 1,000,000,000"
+}
+
+test "a name can't be drawn twice" {
+  lines = ["+~~~+ +~~~+", "| a | |h=1|", "|h=1| | a |", "+~~~+ +~~~+"]
+  expect parse(lines, 5) fails Mistake { line: 5, message: "a is drawn twice in one layout" }
+}

@@ -1,0 +1,39 @@
+const box = "+~~~~~+\n|a h=1|\n+~~~~~+\n"
+
+fn refusal(source: Str) -> Text {
+  _ = parse(source) catch mistake { return "{mistake.line}: {mistake.message}" }
+  "accepted"
+}
+
+test "layouts are sorted by width, each with its own settings and drawing" {
+  layouts = parse("layout wide 900 margin=4 gap=8\n{box}\nlayout phone 320\n{box}").layouts
+  expect layouts.map(it => "{it.name} {it.width} {it.gap} {it.margin} at {it.line}")
+    == ["phone 320 0 0 at 6", "wide 900 8 4 at 1"]
+  expect layouts.flat_map(layout => layout.boxes.map(drawn => drawn.area.down.start)) == [7, 2]
+}
+
+test "declarations and comments can go anywhere" {
+  parsed = parse("# Home\noptional x y # adverts\nlayout phone 320\n  required z\n{box}# End")
+  expect parsed.declared.keys() == ["x", "y", "z"]
+  expect parsed.declared.values() == [:optional, :optional, :required]
+}
+
+test "a file from Windows reads the same" {
+  source = "layout phone 320\n{box}"
+  expect parse("\u{feff}" + source.replace("\n", "\r\n")) == parse(source)
+}
+
+test "a heading has a name, a width and known settings" {
+  heading = each("", "a", "a 1 gap", "a 1 pad=2", "a 1 gap=1 gap=2")
+  expect refusal("layout {heading}\n{box}") == "1: expected 'layout NAME WIDTH [gap=N] [margin=N]'"
+}
+
+test "mistakes in the file's structure have their lines" {
+  expect refusal("") == "1: there are no layouts"
+  expect refusal("\n{box}") == "2: a drawing needs a line such as 'layout phone 320' above it"
+  expect refusal("Layout a 1") == "1: expected layout, required or optional, not 'Layout'"
+  expect refusal("layout a 1\n{box}layout b 2") == "5: layout b has no boxes"
+  expect refusal("layout a 1\n{box}layout a 2\n{box}") == "5: there's already a layout named a"
+  expect refusal("layout a 1\n{box}layout b 1\n{box}") == "5: layout a already starts at 1 px"
+  expect refusal("optional x\nrequired x") == "2: x can't be both required and optional"
+}
