@@ -2,10 +2,22 @@
 
 pub type Axis = across | down
 
+pub fn Axis.other(self) -> Axis {
+  match self {
+    :across => :down
+    :down => :across
+  }
+}
+
 // From `start` up to `end`, which isn't included.
 pub data Span { start: Int, end: Int }
 
 pub fn Span.length(self) -> Int { @end - @start }
+
+// The smallest span that covers both.
+pub fn Span.joined(self, other: Span) -> Span {
+  Span { start: min(@start, other.start), end: max(@end, other.end) }
+}
 
 pub data Rect { across: Span, down: Span }
 
@@ -14,4 +26,15 @@ pub fn Rect.span(self, axis: Axis) -> Span {
     :across => @across
     :down => @down
   }
+}
+
+pub fn Rect.with_span(self, axis: Axis, span: Span) -> Rect {
+  match axis {
+    :across => Rect { ..self, across: span }
+    :down => Rect { ..self, down: span }
+  }
+}
+
+pub fn Rect.joined(self, other: Rect) -> Rect {
+  Rect { across: @across.joined(other.across), down: @down.joined(other.down) }
 }

@@ -1,0 +1,95 @@
+// Divides a drawing into nested rows and columns, by straight cuts that cross no box.
+import ./drawing { DrawnBox }
+import ./geometry { Axis, Rect, Span }
+import ./tracks { Track }
+import ./tree { Node, Part }
+import ./words { Pixels }
+
+// Boxes that no straight cut can separate, as in a pinwheel.
+pub data Interlocked { names: List<Text> }
+
+// Empty space counts as a blank if the smallest box would fit in it. Anything less is just a gap.
+const least_blank = 3
+
+// The characters that people leave between boxes, which stand for the layout's gap.
+table drawn_gap(axis: Axis) -> Int {
+  :across => 1
+  :down   => 0
+}
+
+pub fn divide(boxes: [DrawnBox], gap: Pixels) -> Node {
+  require not boxes.is_empty()
+
+  var bounds = boxes[0].area
+  for box in boxes { bounds = bounds.joined(box.area) }
+  divide_region(boxes, bounds, gap)
+}
+
+fn divide_region(boxes: [DrawnBox], region: Rect, gap: Pixels) -> Node fails Interlocked {
+  // A grid can be cut either way, and is taken as a column of rows.
+  for axis in [Axis.down, Axis.across] {
+    bands = bands_of(boxes, axis)
+    blanks = blank_weights(bands, region.span(axis), axis)
+    if bands.size > 1 or blanks.any(weight => weight > 0) {
+      return group(bands, blanks, region, axis, gap)
+    }
+  }
+
+  [box] = boxes else fail Interlocked { names: boxes.map(each => each.name) }
+  Node.of_box(box)
+}
+
+// The boxes between one cut and the next.
+data Band { span: Span, boxes: List<DrawnBox> }
+
+fn bands_of(boxes: [DrawnBox], axis: Axis) -> List<Band> {
+  var bands = List<Band>()
+  for box in boxes.sorted_by(each => each.area.span(axis).start) {
+    span = box.area.span(axis)
+    if edit bands.last() is some(band) and span.start < band.span.end {
+      band.span = band.span.joined(span)
+      band.boxes.push(box)
+    } else {
+      bands.push(Band { span, boxes: [box] })
+    }
+  }
+
+  bands
+}
+
+// The weight of the blank before each band, and of the one after the last, or 0 where there's none.
+// A blank weighs as much as a box would that was drawn in its place.
+fn blank_weights(bands: [Band], region: Span, axis: Axis) -> List<Int> {
+  List.filled_by(bands.size + 1, index => {
+    start = if index == 0 { region.start } else { bands[index - 1].span.end }
+    end = if index == bands.size { region.end } else { bands[index].span.start }
+    if end - start < least_blank { return 0 }
+    if 0 < index < bands.size { end - start - drawn_gap(axis) } else { end - start }
+  })
+}
+
+fn group(bands: [Band], blanks: [Int], region: Rect, axis: Axis, gap: Pixels) -> Node
+    fails Interlocked {
+  var parts = List<Part>()
+  if blanks[0] > 0 { parts.push(blank(blanks[0])) }
+  for index, band in bands {
+    if index > 0 {
+      parts.push(Part { track: Track { least: gap }, content: :gap })
+    }
+
+    node = divide_region(band.boxes, region.with_span(axis, band.span), gap)
+    extent = node.sizing.extent(axis)
+    weight = if extent.stretches { band.span.length() + drawn_gap(axis) } else { 0 }
+    track = Track { least: extent.least, weight, allowance: gap }
+    parts.push(Part { track, content: :node(node) })
+
+    if blanks[index + 1] > 0 { parts.push(blank(blanks[index + 1])) }
+  }
+
+  // Something has to take the spare pixels.
+  if parts.all(part => part.track.weight == 0) { parts.push(blank(1)) }
+
+  Node.of_parts(axis, parts)
+}
+
+fn blank(weight: Size) -> Part { Part { track: Track { least: 0, weight }, content: :blank } }

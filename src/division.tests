@@ -1,0 +1,60 @@
+import ./sketches { sketched_boxes }
+
+// Writes a blank as _, and leaves out the gaps.
+fn shorthand(node: Node) -> Text {
+  match node.shape {
+    :box(box) => box.name
+    :group(_, parts) => {
+      var texts = List<Text>()
+      for part in parts {
+        match part.content {
+          :node(inner) => texts.push(shorthand(inner))
+          :blank => texts.push("_")
+          :gap => {}
+        }
+      }
+
+      "{node.kind()}({texts.join(" ")})"
+    }
+  }
+}
+
+fn divided(grid: Str) -> Text { shorthand(divide(sketched_boxes(grid), 10)) }
+
+test "rows and columns nest" {
+  expect divided("a") == "a"
+  expect divided("a/b") == "column(a b)"
+  expect divided("abc") == "row(a b c)"
+  expect divided("aaa/bbc/dec") == "column(a row(column(b row(d e)) c))"
+}
+
+test "a grid is a column of rows" { expect divided("ab/cd") == "column(row(a b) row(c d))" }
+
+test "empty space is kept as blanks" {
+  expect divided("aaa/.B./C.D") == "column(a row(_ B _) row(C _ D))"
+  expect divided("ab/a.") == "row(a column(b _))"
+  expect divided(".../.a.") == "a"
+}
+
+test "a row in which nothing stretches ends with a blank" { expect divided("AB") == "row(A B _)" }
+
+test "a blank needs three empty columns" {
+  spaces = " ".repeat(each(0..=3))
+  lines = ["+~~~~~+{spaces}+~~~~~+", "|a h=1|{spaces}|b h=1|", "+~~~~~+{spaces}+~~~~~+"]
+  expect shorthand(divide(drawing.parse(lines.join("\n").lines(), 1), 0))
+    == if spaces.size == 3 { "row(a _ b)" } else { "row(a b)" }
+}
+
+test "a group needs room for its boxes and gaps, and stretches if any box does" {
+  expect divide(sketched_boxes("aB/cc"), 10).sizing == drawing.Sizing {
+    width: drawing.Extent { least: 130, stretches: true },
+    height: drawing.Extent { least: 90, stretches: true },
+  }
+
+  expect divide(sketched_boxes("A.B"), 10).sizing.width
+    == drawing.Extent { least: 210, stretches: false }
+}
+
+test "only the boxes of a pinwheel are blamed for it" {
+  expect divided("xxx/aab/ceb/cdd") fails Interlocked { names: ["a", "b", "c", "e", "d"] }
+}

@@ -1,0 +1,76 @@
+// A layout as nested rows and columns, which holds for any screen width.
+import ./drawing { DrawnBox, Extent, Sizing }
+import ./geometry { Axis }
+import ./tracks { Track }
+
+// A group is a row if it runs across, and a column if it runs down.
+pub type Shape = box(DrawnBox) | group(axis: Axis, parts: List<Part>)
+
+pub data Part { track: Track, content: Content }
+
+// A gap separates two nodes and never changes. A blank is empty space that stretches.
+pub type Content = node(Node) | gap | blank
+
+pub type Node { pub readonly sizing: Sizing, pub readonly shape: Shape }
+  // A node's least size is enough for everything in it.
+  claim if @shape is :box(box) { @sizing == box.sizing }
+  claim if @shape is :group(axis, parts) {
+    @sizing.extent(axis).least == parts.sum(part => part.track.least) and every part in parts {
+      part.least(axis) <= part.track.least
+        and part.least(axis.other()) <= @sizing.extent(axis.other()).least
+    }
+  }
+
+pub fn Node.of_box(take box: DrawnBox) -> Node { Node { sizing: box.sizing, shape: :box(box) } }
+
+pub fn Node.of_parts(axis: Axis, take parts: List<Part>) -> Node {
+  require every part in parts { part.least(axis) <= part.track.least }
+
+  lengthwise = Extent {
+    least: parts.sum(part => part.track.least),
+    stretches: parts.any(part => part.stretches(axis)),
+  }
+
+  crosswise = thickness(parts, axis.other())
+  sizing = match axis {
+    :across => Sizing { width: lengthwise, height: crosswise }
+    :down => Sizing { width: crosswise, height: lengthwise }
+  }
+
+  Node { sizing, shape: :group(axis, parts) }
+}
+
+// A row's height, or a column's width.
+fn thickness(parts: [Part], axis: Axis) -> Extent {
+  var least: Size = 0
+  for part in parts { least = max(least, part.least(axis)) }
+  Extent { least, stretches: parts.any(part => part.stretches(axis)) }
+}
+
+// The room that the boxes in this part need.
+pub fn Part.least(self, axis: Axis) -> Size {
+  if @content is :node(node) { node.sizing.extent(axis).least } else { 0 }
+}
+
+// Only boxes make a group stretch. Blanks just take up what's left in it.
+fn Part.stretches(self, axis: Axis) -> Bool {
+  @content is :node(node) and node.sizing.extent(axis).stretches
+}
+
+pub fn Node.kind(self) -> Str {
+  match @shape {
+    :box(_) => "box"
+    :group(:across, _) => "row"
+    :group(:down, _) => "column"
+  }
+}
+
+// The boxes, taking each row from the left and each column from the top.
+pub fn Node.boxes(self) -> List<DrawnBox> {
+  match @shape {
+    :box(box) => [box]
+    :group(_, parts) => parts.flat_map(part => {
+      if part.content is :node(node) { node.boxes() } else { List<DrawnBox>() }
+    })
+  }
+}
