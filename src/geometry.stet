@@ -38,3 +38,15 @@ pub fn Rect.with_span(self, axis: Axis, span: Span) -> Rect {
 pub fn Rect.joined(self, other: Rect) -> Rect {
   Rect { across: @across.joined(other.across), down: @down.joined(other.down) }
 }
+
+pub spec fn Span.covers(self, inner: Span) -> Bool { @start <= inner.start and inner.end <= @end }
+
+pub spec fn Rect.covers(self, inner: Rect) -> Bool {
+  @across.covers(inner.across) and @down.covers(inner.down)
+}
+
+pub fn Span.overlaps(self, other: Span) -> Bool { @start < other.end and other.start < @end }
+
+pub fn Rect.overlaps(self, other: Rect) -> Bool {
+  @across.overlaps(other.across) and @down.overlaps(other.down)
+}

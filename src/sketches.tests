@@ -1,5 +1,7 @@
 // Lets tests write a drawing in a few characters.
+import random
 import ./drawing { DrawnBox }
+import ./geometry { Axis, Rect, Span }
 
 // Turns a grid such as "aaB/cdB" into a drawing. Each letter is a box over the cells that have it,
 // a dot is an empty cell, and a slash starts a new line. A capital is a fixed box of 100 by 50, and
@@ -40,3 +42,30 @@ table stroke(is_top_or_bottom: Bool, is_side: Bool, is_fixed: Bool) -> u8 {
 }
 
 pub fn sketched_boxes(grid: Str) -> List<DrawnBox> { drawing.parse(sketch(grid).lines(), 1) }
+
+// A grid that can always be cut into rows and columns, and is the same for the same seed.
+pub fn random_grid(seed: u64, letters: Str = "abcdefGHIJ..") -> Text {
+  var rng = random.new(seed), shuffled = copy letters.bytes
+  rng.shuffle(edit shuffled)
+  side = Span { start: 0, end: letters.size }
+  var areas: List<Rect> = [Rect { across: side, down: side }]
+  while areas.size < letters.size {
+    at = rng.below(areas.size)
+    area = areas[at]
+    axis = Axis.all[rng.below(2)]
+    span = area.span(axis)
+    if span.length() == 1 { continue }
+    cut = span.start + 1 + rng.below(span.length() - 1)
+    areas[at] = area.with_span(axis, Span { ..span, end: cut })
+    areas.push(area.with_span(axis, Span { ..span, start: cut }))
+  }
+
+  var cells = List.filled(letters.size, List.filled(letters.size, u8('.')))
+  for at, area in areas {
+    for y in area.down.start..area.down.end {
+      for x in area.across.start..area.across.end { cells[y][x] = shuffled[at] }
+    }
+  }
+
+  cells.map(row => row.utf8_lossy()).join("/")
+}

@@ -1,0 +1,161 @@
+// Turns rows and columns into pixel rectangles.
+import ./drawing { DrawnBox, Extent }
+import ./geometry { Axis, Rect, Span }
+import ./tracks
+import ./tree { Node, Part }
+import ./words { Pixels }
+
+pub data PlacedBox { drawn: DrawnBox, area: Rect }
+
+pub type Role = box(Text) | group | gap | blank
+pub data Piece { role: Role, width: Int }
+pub data PlacedRow { area: Rect, pieces: List<Piece> }
+
+pub data Placement { boxes: List<PlacedBox> = [], rows: List<PlacedRow> = [] }
+
+pub fn least_width(root: Node, margin: Pixels) -> Int { root.sizing.width.least + 2 * margin }
+
+// A page scrolls, so it's only as tall as it has to be.
+pub fn page_height(root: Node, margin: Pixels) -> Int { root.sizing.height.least + 2 * margin }
+
+// Returns none if the screen is too narrow.
+pub fn place_page(root: Node, margin: Pixels, width: Pixels) -> Placement? {
+  claim (result is none) == (width < least_width(root, margin))
+  claim if result is some(placement) {
+    is_sound(placement)
+      and placement.boxes.map(box => box.drawn) == boxes_in(root)
+      and every box in placement.boxes {
+        margin <= box.area.across.start
+          and box.area.across.end <= width - margin
+          and margin <= box.area.down.start
+          and box.area.down.end <= page_height(root, margin) - margin
+      }
+  }
+
+  if width < least_width(root, margin) { return none }
+
+  place(root, Rect {
+    across: Span { start: margin, end: width - margin },
+    down: Span { start: margin, end: page_height(root, margin) - margin },
+  })
+}
+
+pub spec fn is_sound(placement: Placement) -> Bool {
+  are_apart(placement.boxes)
+    and placement.boxes.all(box => has_its_size(box))
+    and placement.rows.all(row => adds_up(row))
+}
+
+spec fn are_apart(boxes: [PlacedBox]) -> Bool {
+  every i in 0..boxes.size {
+    every j in 0..i { not boxes[i].area.overlaps(boxes[j].area) }
+  }
+}
+
+spec fn has_its_size(box: PlacedBox) -> Bool {
+  suits(box.area.across, box.drawn.sizing.width) and suits(box.area.down, box.drawn.sizing.height)
+}
+
+spec fn suits(span: Span, extent: Extent) -> Bool {
+  length = span.end - span.start
+  if extent.stretches { length >= extent.least } else { length == extent.least }
+}
+
+spec fn adds_up(row: PlacedRow) -> Bool {
+  row.pieces.sum(piece => piece.width) == row.area.across.end - row.area.across.start
+    and row.pieces.all(piece => piece.width >= 0)
+}
+
+pub spec fn boxes_in(node: Node) -> [DrawnBox] {
+  match node.shape {
+    :box(box) => [box]
+    :group(_, parts) => parts.flat_map(part => boxes_in_part(part))
+  }
+}
+
+spec fn boxes_in_part(part: Part) -> [DrawnBox] {
+  if part.content is :node(node) { boxes_in(node) } else { [] }
+}
+
+fn place(node: Node, area: Rect) -> Placement {
+  proved require area.across.end - area.across.start >= node.sizing.width.least
+  proved require area.down.end - area.down.start >= node.sizing.height.least
+  claim is_sound(result)
+  claim every box in result.boxes { area.covers(box.area) }
+  claim result.boxes.map(box => box.drawn) == boxes_in(node)
+
+  match node.shape {
+    :box(drawn) => Placement { boxes: [place_box(drawn, area)] }
+    :group(axis, parts) => place_group(axis, parts, area)
+  }
+}
+
+// A fixed box that's smaller than its place sits at the top left.
+fn place_box(drawn: DrawnBox, area: Rect) -> PlacedBox {
+  across = fit(drawn.sizing.width, area.across)
+  down = fit(drawn.sizing.height, area.down)
+  PlacedBox { drawn, area: Rect { across, down } }
+}
+
+fn fit(extent: Extent, room: Span) -> Span {
+  if extent.stretches { room } else { Span { ..room, end: room.start + extent.least } }
+}
+
+fn place_group(axis: Axis, parts: [Part], area: Rect) -> Placement {
+  proved require every part in parts {
+    part.least(axis) <= part.track.least
+      and part.least(axis.other()) <= area.span(axis.other()).end - area.span(axis.other()).start
+  }
+
+  claim is_sound(result)
+  claim every box in result.boxes { area.covers(box.area) }
+  claim result.boxes.map(box => box.drawn) == parts.flat_map(part => boxes_in_part(part))
+
+  room = area.span(axis)
+  sizes = tracks.share(parts.map(part => part.track), room.length())
+  prove every i, part in parts { sizes[i] >= part.track.least }
+  prove every size in sizes { size >= 0 }
+  var placement = Placement {}, start = room.start
+  if axis is :across {
+    placement.rows.push(PlacedRow { area, pieces: pieces(parts, sizes) })
+  }
+
+  for at, part in parts {
+    invariant start == room.start + sizes[..at].sum()
+    invariant are_apart(placement.boxes)
+    invariant placement.rows.all(row => adds_up(row))
+    invariant every box in placement.boxes {
+      has_its_size(box) and area.covers(box.area) and box.area.span(axis).end <= start
+    }
+
+    invariant placement.boxes.map(box => box.drawn)
+      == parts[..at].flat_map(done => boxes_in_part(done))
+
+    span = Span { start, end: start + sizes[at] }
+    prove room.covers(span)
+    if part.content is :node(node) {
+      Placement { boxes, rows } = place(node, area.with_span(axis, span))
+      placement.boxes.append(boxes)
+      placement.rows.append(rows)
+    }
+
+    start = span.end
+  }
+
+  placement
+}
+
+fn pieces(parts: [Part], widths: [Int]) -> List<Piece> {
+  require parts.size == widths.size
+  claim result.map(piece => piece.width) == widths
+
+  List.filled_by(parts.size, at => Piece { role: role(parts[at]), width: widths[at] })
+}
+
+fn role(part: Part) -> Role {
+  match part.content {
+    :node(node) => if node.shape is :box(box) { :box(box.name) } else { :group }
+    :gap => :gap
+    :blank => :blank
+  }
+}
