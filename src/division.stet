@@ -28,7 +28,11 @@ pub fn divide(boxes: [DrawnBox], gap: Pixels) -> Node {
 fn divide_region(boxes: [DrawnBox], region: Rect, gap: Pixels) -> Node fails Interlocked {
   // A grid can be cut either way, and is taken as a column of rows.
   for axis in [Axis.down, Axis.across] {
-    bands = bands_of(boxes, axis)
+    bands = match axis {
+      :down => join_beside_sidebars(bands_of(boxes, :down))
+      :across => bands_of(boxes, :across)
+    }
+
     blanks = blank_weights(bands, region.span(axis), axis)
     if bands.size > 1 or blanks.any(weight => weight > 0) {
       return group(bands, blanks, region, axis, gap)
@@ -56,6 +60,34 @@ fn bands_of(boxes: [DrawnBox], axis: Axis) -> List<Band> {
 
   bands
 }
+
+// Where stories run on past the end of a fixed sidebar, a cut between them would leave a stretching
+// blank under a fixed box, and the stories' edges wouldn't line up. So those rows stay together, to
+// be cut into columns instead.
+fn join_beside_sidebars(take rows: List<Band>) -> List<Band> {
+  var joined = List<Band>()
+  for row in take rows {
+    var lower = row
+    while joined.last() is some(upper) and sidebar_ends_between(upper, lower) {
+      lower = Band { span: upper.span.joined(lower.span), boxes: upper.boxes + lower.boxes }
+      joined.pop()
+    }
+
+    joined.push(lower)
+  }
+
+  joined
+}
+
+fn sidebar_ends_between(upper: Band, lower: Band) -> Bool {
+  columns = bands_of(upper.boxes + lower.boxes, :across)
+  columns.any(column => column.widens()) and columns.any(column => {
+    above = column.boxes.count(box => box.area.down.end <= upper.span.end)
+    not column.widens() and (above == 0 or above == column.boxes.size)
+  })
+}
+
+fn Band.widens(self) -> Bool { @boxes.any(box => box.sizing.width.stretches) }
 
 // The weight of the blank before each band, and of the one after the last, or 0 where there's none.
 // A blank weighs as much as a box would that was drawn in its place.

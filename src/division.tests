@@ -36,6 +36,16 @@ test "empty space is kept as blanks" {
   expect divided(".../.a.") == "a"
 }
 
+test "stories that run past a fixed sidebar stay in one column" {
+  expect divided("xx/aB/c./d./yy") == "column(x row(column(a c d) column(B _)) y)"
+  expect divided(".a/.b/Cd") == "row(column(_ C) column(a b d))"
+}
+
+test "an unfinished grid keeps its rows" {
+  expect divided("ab/c.") == "column(row(a b) row(c _))"
+  expect divided("AB/C.") == "column(row(A B _) row(C _) _)"
+}
+
 test "a row in which nothing stretches ends with a blank" { expect divided("AB") == "row(A B _)" }
 
 test "a blank needs three empty columns" {

@@ -37,6 +37,10 @@ test "edges that line up in the drawing line up on the screen" {
   ]
 }
 
+test "a story below the end of a sidebar is as wide as the one above it" {
+  expect rectangles("aB/c.", 910) == ["a 5,5 790x30", "c 5,45 790x30", "B 805,5 100x50"]
+}
+
 test "a fixed box alone keeps its size" { expect rectangles("A", 999) == ["A 5,5 100x50"] }
 
 test "a screen one pixel too narrow is refused" {
