@@ -1,5 +1,6 @@
 // Lets tests write a drawing in a few characters.
 import random
+import ./division
 import ./drawing { DrawnBox }
 import ./geometry { Axis, Rect, Span }
 
@@ -68,4 +69,9 @@ pub fn random_grid(seed: u64, letters: Str = "abcdefGHIJ..") -> Text {
   }
 
   cells.map(row => row.utf8_lossy()).join("/")
+}
+
+// Each grid's boxes, by rank.
+pub fn ranked_boxes(grids: [Str]) -> List<List<DrawnBox>> {
+  grids.map(grid => division.divide(sketched_boxes(grid), 0).boxes())
 }

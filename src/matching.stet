@@ -1,0 +1,104 @@
+// Matches boxes across the layouts by name. Layouts are numbered from the narrowest.
+import ./drawing { DrawnBox }
+import ./geometry { Span }
+import ./wireframe { Presence }
+
+// Where a layout has a box.
+pub data Spot {
+  rank: Int,    // its position, if the layout's rows and columns are taken in turn
+  lines: Span,  // the lines that it's drawn on
+}
+
+// `spots` has an entry for each layout.
+pub data MatchedBox { name: Text, spots: List<Spot?> }
+
+// Takes each layout's boxes by rank. Returns those of the narrowest layout first, line by line, and
+// then those that each wider one adds.
+pub fn match_boxes(layouts: [List<DrawnBox>]) -> List<MatchedBox> {
+  var matched = Map<Text, MatchedBox>()
+  for layout, boxes in layouts {
+    for box in boxes.sorted_by(each => (each.area.down.start, each.area.across.start)) {
+      if not matched.has(box.name) {
+        matched[box.name] = MatchedBox { name: box.name, spots: List.filled(layouts.size, none) }
+      }
+    }
+
+    for rank, box in boxes {
+      matched[box.name].spots[layout] = Spot { rank, lines: box.area.down }
+    }
+  }
+
+  matched.values()
+}
+
+pub data Missing { name: Text, layout: Int }
+
+pub fn find_missing(layouts: [List<DrawnBox>], declared: Map<Text, Presence>) -> List<Missing> {
+  claim every name: Text {
+    every layout in 0..layouts.size {
+      result.has(Missing { name, layout })
+        == (is_required(name, layouts, declared) and not draws(layouts[layout], name))
+    }
+  }
+
+  required = required_names(layouts, declared)
+  var missing = List<Missing>()
+  for layout, boxes in layouts {
+    invariant every name: Text {
+      every other in 0..layouts.size {
+        missing.has(Missing { name, layout: other })
+          == (other < layout and required.has(name) and not draws(layouts[other], name))
+      }
+    }
+
+    missing.append(missing_from(layout, boxes, required))
+  }
+
+  missing
+}
+
+pub spec fn is_required(
+  name: Text,
+  layouts: [List<DrawnBox>],
+  declared: Map<Text, Presence>,
+) -> Bool {
+  match declared.get(name) {
+    some(presence) => presence is :required
+    none => layouts.any(boxes => draws(boxes, name))
+  }
+}
+
+pub spec fn draws(boxes: [DrawnBox], name: Text) -> Bool { boxes.any(box => box.name == name) }
+
+fn required_names(layouts: [List<DrawnBox>], declared: Map<Text, Presence>) -> Set<Text> {
+  claim every name: Text { result.has(name) == is_required(name, layouts, declared) }
+
+  var names = Set.of(declared.keys())
+  for at, boxes in layouts {
+    invariant every name: Text {
+      names.has(name) == (declared.has(name) or layouts[..at].any(done => draws(done, name)))
+    }
+
+    names.add_all(names_of(boxes))
+  }
+
+  names.retain(name => declared.get(name) is not some(:optional))
+  names
+}
+
+fn missing_from(layout: Int, boxes: [DrawnBox], required: Set<Text>) -> List<Missing> {
+  claim every missing: Missing {
+    result.has(missing)
+      == (missing.layout == layout
+        and required.has(missing.name)
+        and not draws(boxes, missing.name))
+  }
+
+  required.difference(names_of(boxes)).keys().map(name => Missing { name, layout })
+}
+
+fn names_of(boxes: [DrawnBox]) -> Set<Text> {
+  claim every name: Text { result.has(name) == draws(boxes, name) }
+
+  Set.of(boxes.map(box => box.name))
+}
