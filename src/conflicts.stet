@@ -1,0 +1,65 @@
+// Explains why there's no reading order.
+import graph { Graph }
+import ./matching { MatchedBox }
+import ./order
+
+// A layout has `first` above `second`, or else to its left. `first` is drawn at `line`.
+pub data Demand { layout: Int, line: Int, first: Text, second: Text, is_above: Bool }
+
+pub data Conflict {
+  // Each demand's second box is the next one's first, and the last leads back to the start. With
+  // any of these boxes left out, the rest of them could be ordered.
+  circle: List<Demand>,
+  // The boxes on other circles that are linked to this one.
+  also_involved: List<Text>,
+}
+
+// Returns one conflict for each knot of boxes, since one misplaced box can contradict many others.
+pub fn find(boxes: [MatchedBox]) -> List<Conflict> {
+  precedes = Graph.of(boxes, (edges, first) => {
+    for index, second in boxes {
+      if order.must_precede(first, second) { edges.add(index) }
+    }
+  })
+
+  knots = precedes.strongly_connected_components().to_lists().filter(knot => knot.size > 1)
+  knots.map(knot => knot.sorted()).sorted().map(knot => {
+    circle = tight_circle(precedes, knot[0])
+    Conflict {
+      circle: List.filled_by(circle.size, at => {
+        demand(boxes[circle[at]], boxes[circle[(at + 1) % circle.size]])
+      }),
+      also_involved: knot.filter(box => not circle.has(box)).map(box => boxes[box].name),
+    }
+  })
+}
+
+// The shortest circle through one box may have a smaller circle among its other boxes, and would
+// then blame a box that isn't needed for the contradiction.
+fn tight_circle(precedes: Graph, start: Int) -> List<Int> {
+  var circle = circle_through(precedes, start)
+  loop {
+    others = circle.map(box => circle_through(precedes, box))
+    circle = others.first_where(other => other.size < circle.size) else return circle
+  }
+}
+
+fn circle_through(precedes: Graph, start: Int) -> List<Int> {
+  var path = precedes.shortest_path(start, box => box == start)
+    else panic("every box in a knot is on a circle")
+  path.pop()
+  path
+}
+
+fn demand(first: MatchedBox, second: MatchedBox) -> Demand {
+  layout = order.demanding_layout(first, second) else panic("a circle follows demands")
+  (some(a), some(b)) =
+    (first.spots[layout], second.spots[layout]) else panic("a layout has the boxes that it orders")
+  Demand {
+    layout,
+    line: a.lines.start,
+    first: first.name,
+    second: second.name,
+    is_above: a.lines.end <= b.lines.start,
+  }
+}
