@@ -1,0 +1,47 @@
+import ./sketches { sketch }
+
+fn compiled(phone: Str, desktop: Str) -> Page {
+  compile(wireframe.parse("layout phone 320\n{sketch(phone)}layout desktop 900\n{sketch(desktop)}"))
+}
+
+fn mistakes_in(phone: Str, desktop: Str) -> List<Text> {
+  _ = compiled(phone, desktop) catch Rejected(rejected) {
+    return rejected.mistakes.map(mistake => "{mistake.line}: {mistake.message}")
+  }
+
+  []
+}
+
+test "a layout serves from its own width up to the next one's" {
+  page = compiled("A/b", "Ab")
+  expect page.reading_order == ["A", "b"]
+  expect page.screen(each(100, 319, 320, 899)).layout == "phone"
+  expect page.screen(each(900, 1_000_000_000)).layout == "desktop"
+  expect page.screen(99) fails TooNarrow { width: 99, layout: "phone", needed: 100 }
+}
+
+test "different kinds of mistake are reported together" {
+  expect mistakes_in("ABCD", "B/A/C") == [
+    "7: layout desktop is missing the required box D",
+    "1: layout phone starts at 320 px, but needs 400 px",
+    """
+      2: the layouts contradict each other on the reading order of A, B
+        phone has A left of B (line 2)
+        desktop has B above A (line 8)
+      """,
+  ]
+}
+
+test "a missing box is an error by itself" {
+  expect mistakes_in("a", "ab") == ["1: layout phone is missing the required box b"]
+}
+
+test "a layout has to fit its own width" {
+  expect mistakes_in("ABCd", "ABCd").is_empty()
+  expect mistakes_in("ABCde", "ABCde") == ["1: layout phone starts at 320 px, but needs 340 px"]
+}
+
+test "a pinwheel is an error" {
+  expect mistakes_in("abcde", "aab/cdb/cee")
+    == ["7: layout desktop has boxes that no straight cut can separate: a, b, c, d, e"]
+}
