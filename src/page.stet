@@ -4,7 +4,7 @@ import ./division
 import ./matching
 import ./mistake { Mistake }
 import ./order
-import ./placement { Placement }
+import ./placement { PlacedBox, Placement }
 import ./tree { Node }
 import ./wireframe { Layout, Wireframe }
 import ./words { Pixels }
@@ -105,4 +105,10 @@ pub fn Page.screen(self, width: Pixels) -> Screen {
     else fail TooNarrow { width, layout: layout.name, needed: version.least_width() }
   height = placement.page_height(root, layout.margin)
   Screen { width, height, layout: layout.name, placement: placed }
+}
+
+pub fn Page.in_reading_order(self, boxes: [PlacedBox]) -> List<PlacedBox> {
+  var positions = Map<Text, Int>()
+  for position, name in @reading_order { positions[name] = position }
+  boxes.sorted_by(box => positions[box.drawn.name])
 }

@@ -8,6 +8,16 @@ import ./words { Pixels }
 pub data PlacedBox { drawn: DrawnBox, area: Rect }
 
 pub type Role = box(Text) | group | gap | blank
+
+pub fn Role.kind(self) -> Str {
+  match self {
+    :box(_) => "box"
+    :group => "group"
+    :gap => "gap"
+    :blank => "blank"
+  }
+}
+
 pub data Piece { role: Role, width: Int }
 pub data PlacedRow { area: Rect, pieces: List<Piece> }
 

@@ -1,0 +1,55 @@
+# A broadcaster's homepage. The phone weaves the desktop's sidebar in among the stories.
+required masthead lead
+optional search advert
+
+layout phone 320 gap=8 margin=8
++~~~~~~~~~~~~~~~~~~~+
+| masthead h=56     |
++~~~~~~~~~~~~~~~~~~~+
++~~~~~~~~~~~~~~~~~~~+
+| lead h=240 w>=240 |
++~~~~~~~~~~~~~~~~~~~+
++~~~~~~~~~~~~~~~~~~~+
+| weather h=64      |
++~~~~~~~~~~~~~~~~~~~+
++~~~~~~~~+ +~~~~~~~~+
+| world  | | sport  |
+| h=160  | | h=160  |
++~~~~~~~~+ +~~~~~~~~+
++~~~~~~~~~~~~~~~~~~~+
+| most-read h=200   |
++~~~~~~~~~~~~~~~~~~~+
+
+layout tablet 768 gap=12 margin=16
++~~~~~~~~~~~~~~~~~~~~~~~~~~~~~~~~~~~~~~~+
+| masthead h=64                         |
++~~~~~~~~~~~~~~~~~~~~~~~~~~~~~~~~~~~~~~~+
++~~~~~~~~~~~~~~~~~~~~~~~~~+ +~~~~~~~~~~~+
+| lead                    | : weather   :
+| h=320                   | : h>=120    :
++~~~~~~~~~~~~~~~~~~~~~~~~~+ +~~~~~~~~~~~+
++~~~~~~~~~~~+ +~~~~~~~~~~~+ +~~~~~~~~~~~+
+| world     | | sport     | | most-read |
+| h=200     | | h=200     | | h=200     |
++~~~~~~~~~~~+ +~~~~~~~~~~~+ +~~~~~~~~~~~+
+      +---------------------------+
+      | advert w=728 h=90         |
+      +---------------------------+
+
+layout desktop 1024 gap=16 margin=24
++~~~~~~~~~~~~~~~~~~~~~~~~~~~~~~~~~~~~~~~~~~~+ +-------------+
+| masthead                                  | | search      |
+| h=72                                      | | w=200 h=72  |
++~~~~~~~~~~~~~~~~~~~~~~~~~~~~~~~~~~~~~~~~~~~+ +-------------+
++~~~~~~~~~~~~~~~~~~~~~~~~~~~~~~~~~~~~~~~+ +-----------------+
+| lead                                  | | weather         |
+| h=400 w>=480                          | | w=300 h=140     |
+|                                       | +-----------------+
+|                                       | +-----------------+
++~~~~~~~~~~~~~~~~~~~~~~~~~~~~~~~~~~~~~~~+ : most-read       :
++~~~~~~~~~~~~~~~~~~+ +~~~~~~~~~~~~~~~~~~+ : w=300 h>=240    :
+| world h=220      | | sport h=220      | :                 :
++~~~~~~~~~~~~~~~~~~+ +~~~~~~~~~~~~~~~~~~+ +-----------------+
+          +---------------------------------------+
+          | advert w=970 h=250                    |
+          +---------------------------------------+

@@ -1,0 +1,67 @@
+// Writes a page and its screens for people to read.
+import unicode
+import ./drawing { Extent }
+import ./page { Page, Screen }
+import ./placement { Piece }
+import ./tree { Node, Part }
+
+pub fn write(compiled: Page, screens: [Screen]) -> Text {
+  var out = "reading order\n"
+  for index, name in compiled.reading_order { out += "  {index + 1}. {name}\n" }
+
+  for version in compiled.versions {
+    layout = version.layout
+    out += "\nlayout {layout.name} {layout.width} gap={layout.gap} margin={layout.margin}\n"
+    add_node(edit out, version.root, 1, "")
+  }
+
+  for screen in screens { add_screen(edit out, compiled, screen) }
+
+  out
+}
+
+fn add_node(edit out: Text, node: Node, depth: Int, suffix: Str) {
+  name = if node.shape is :box(box) { " {box.name}" } else { "" }
+  sizes = "w{extent_text(node.sizing.width)} h{extent_text(node.sizing.height)}"
+  out += "{"  ".repeat(depth)}{node.kind()}{name} {sizes}{suffix}\n"
+  if node.shape is :group(_, parts) { add_parts(edit out, parts, depth + 1) }
+}
+
+fn add_parts(edit out: Text, parts: [Part], depth: Int) {
+  is_shared = parts.count(part => part.track.weight > 0) > 1
+  for index, part in parts {
+    suffix = if is_shared and part.track.weight > 0 { " share={part.track.weight}" } else { "" }
+    match part.content {
+      :node(node) => add_node(edit out, node, depth, suffix)
+      // It goes without saying that pixels which nothing takes are left at the end.
+      :blank => if is_shared or index < parts.size - 1 {
+        out += "{"  ".repeat(depth)}blank{suffix}\n"
+      }
+      :gap => {}
+    }
+  }
+}
+
+fn extent_text(extent: Extent) -> Text {
+  if extent.stretches { ">={extent.least}" } else { "={extent.least}" }
+}
+
+fn add_screen(edit out: Text, compiled: Page, screen: Screen) {
+  out += "\nscreen {screen.width} x {screen.height} ({screen.layout})\n"
+  var cells: List<List<Text>> = [["  box", "x", "y", "width", "height"]]
+  for box in compiled.in_reading_order(screen.placement.boxes) {
+    (x, y) = (box.area.across, box.area.down)
+    cells.push(["  {box.drawn.name}", "{x.start}", "{y.start}", "{x.length()}", "{y.length()}"])
+  }
+
+  out += unicode.format_table(cells, [:left, :right, :right, :right, :right])
+  for row in screen.placement.rows {
+    (x, y) = (row.area.across, row.area.down)
+    out += "  row at {x.start},{y.start}: {row.pieces.map(piece_text).join(" + ")} = {x.length()}\n"
+  }
+}
+
+fn piece_text(piece: Piece) -> Text {
+  label = if piece.role is :box(name) { name[..] } else { piece.role.kind() }
+  "{label} {piece.width}"
+}
