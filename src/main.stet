@@ -1,6 +1,7 @@
-// wireframe FILE [--width PIXELS]...
+// wireframe FILE [--width PIXELS]... [--json]
 import cli
 import io
+import ./json_report
 import ./mistake { Mistake }
 import ./page
 import ./text_report
@@ -11,6 +12,7 @@ import ./words
 data Options {
   file: cli.FileOrDash,       // the wireframes, or - for standard input
   widths: List<ScreenWidth>,  // write the rectangles for a screen this wide
+  json: Bool,                 // write JSON in place of text
 }
 
 type ScreenWidth = Int where 1 <= it <= words.max_pixels
@@ -20,7 +22,11 @@ Options is cli.Cli { file as "FILE", widths as "-w --width PIXELS" }
 fn report(source: Str, options: Options) -> Text {
   compiled = page.compile(wireframe.parse(source))
   screens = options.widths.map(width => compiled.screen(width))
-  text_report.write(compiled, screens)
+  if options.json {
+    json_report.write(compiled, screens)
+  } else {
+    text_report.write(compiled, screens)
+  }
 }
 
 fn print_mistakes(file: Str, mistakes: [Mistake]) {

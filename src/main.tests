@@ -1,4 +1,5 @@
 // These tests run the real main on a simulated machine.
+import json
 import server/scenarios { CommandResult, run_command, write_file }
 
 const homepage: Str = embed "../examples/homepage.wire"
@@ -47,6 +48,39 @@ test "it writes the order, the layout and the rectangles" with scenarios {
   with_tool(() => {
     expect run_command("small --width 800") == CommandResult { stdout: expected }
     expect run_command("- -w 800", input: small) == CommandResult { stdout: expected }
+  })
+}
+
+test "--json writes the same as JSON" with scenarios {
+  expected = [
+    `{"reading_order":["lead","weather","advert"],`,
+    `"layouts":[{"name":"wide","width":600,"gap":10,"margin":5,`,
+    `"root":{"kind":"column","min_width":301,"min_height":260,"parts":[`,
+    `{"kind":"row","min_width":260,"min_height":200,"parts":[`,
+    `{"kind":"box","name":"lead","min_width":100,"height":200,"share":15},`,
+    `{"kind":"gap","size":10},`,
+    `{"kind":"box","name":"weather","width":150,"min_height":80}],"share":4},`,
+    `{"kind":"gap","size":10},`,
+    `{"kind":"row","width":301,"height":50,"parts":[`,
+    `{"kind":"blank","share":4},`,
+    `{"kind":"box","name":"advert","width":301,"height":50},`,
+    `{"kind":"blank","share":4}]}]}}],`,
+    `"screens":[{"width":800,"height":270,"layout":"wide","boxes":[`,
+    `{"name":"lead","x":5,"y":5,"width":630,"height":200},`,
+    `{"name":"weather","x":645,"y":5,"width":150,"height":200},`,
+    `{"name":"advert","x":249,"y":215,"width":301,"height":50}],`,
+    `"rows":[{"x":5,"y":5,"width":790,"height":200,"parts":[`,
+    `{"kind":"box","name":"lead","width":630},`,
+    `{"kind":"gap","width":10},`,
+    `{"kind":"box","name":"weather","width":150}]},`,
+    `{"x":5,"y":215,"width":790,"height":50,"parts":[`,
+    `{"kind":"blank","width":244},`,
+    `{"kind":"box","name":"advert","width":301},`,
+    `{"kind":"blank","width":245}]}]}]}`,
+  ]
+  with_tool(() => {
+    expect run_command("small -w 800 --json")
+      == CommandResult { stdout: json.pretty(expected.join("")) + "\n" }
   })
 }
 
