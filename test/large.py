@@ -1,0 +1,61 @@
+#!/usr/bin/env python3
+"""Runs pages far larger than any homepage through the built program, and checks its JSON."""
+import json
+import os
+import subprocess
+
+COUNT = 2000
+
+
+def drawing(name, width, places):
+    """Draws box number n at places[n], which is (column, row, columns, rows) on a grid."""
+    sheet = [[" "] * 8 * max(x + w for x, _, w, _ in places)
+             for _ in range(4 * max(y + h for _, y, _, h in places))]
+    for number, (x, y, w, h) in enumerate(places):
+        inner = 8 * w - 3
+        labels = [f"b{number}", "h>=9"] + [""] * (4 * h - 4)
+        edge = "+" + "~" * inner + "+"
+        for at, line in enumerate([edge] + [f":{text:{inner}}:" for text in labels] + [edge]):
+            sheet[4 * y + at][8 * x:8 * x + len(line)] = line
+    return f"layout {name} {width} gap=3\n" + "".join("".join(row) + "\n" for row in sheet)
+
+
+def grid(columns):
+    return [(n % columns, n // columns, 1, 1) for n in range(COUNT)]
+
+
+def run(source, widths=()):
+    command = [os.environ["PROGRAM"], "-", "--json"] + [f"--width={width}" for width in widths]
+    return subprocess.run(command, input=source, capture_output=True, text=True)
+
+
+def check(source, count, widths):
+    result = run(source, widths)
+    assert result.returncode == 0, result.stderr
+    report = json.loads(result.stdout)
+    assert report["reading_order"] == [f"b{n}" for n in range(count)]
+    assert [screen["width"] for screen in report["screens"]] == widths
+    for screen in report["screens"]:
+        assert [box["name"] for box in screen["boxes"]] == report["reading_order"]
+        for row in screen["rows"]:
+            assert sum(part["width"] for part in row["parts"]) == row["width"]
+        edges = [(b["x"], b["y"], b["x"] + b["width"], b["y"] + b["height"])
+                 for b in screen["boxes"]]
+        for at, (left, top, right, bottom) in enumerate(edges):
+            assert 0 <= left < right <= screen["width"] and 0 <= top < bottom <= screen["height"]
+            assert all(r <= left or b <= top for _, _, r, b in edges[:at])
+
+
+phone = drawing("phone", 320, grid(1))
+check(phone + drawing("desktop", 1000, grid(40)) + drawing("wall", 500_000, grid(COUNT)),
+      COUNT, [375, 1283, 1_000_000_000])
+
+# Each box takes the top or the left of what remains, so the groups nest 200 deep.
+nested = [place for n in range(100) for place in [(n, n, 101 - n, 1), (n, n + 1, 1, 100 - n)]]
+check(drawing("nested", 1000, nested), len(nested), [1000, 7777])
+
+# Every pair of boxes is a contradiction.
+backward = run(phone + drawing("backward", 1000, grid(1)[::-1]))
+assert (backward.returncode, backward.stdout) == (1, "")
+assert backward.stderr.splitlines()[0].endswith("the reading order of b0, b1")
+assert len(backward.stderr.splitlines()) == 4
