@@ -22,12 +22,13 @@
 - A grid is a column of rows. But where stories run on past a fixed sidebar, they stay in one column.
 - A row or column stretches if any box in it does. A fixed box with room to spare sits at its top left.
 - If nothing in a row stretches, its spare pixels are a blank at its right end.
+- A box that's drawn across the whole of its column isn't listed as a row of its own.
 - A stretching box with no `w>=` is at least 1 pixel wide. Fractions of a pixel pass to later boxes.
 - A page is as short as its boxes allow, at any width. A `:` box grows only beside a taller neighbour.
 - A layout that doesn't fit its own starting width is an error. Two layouts can't share a name or width.
 - A screen under the narrowest layout's width gets that layout if it fits, and is an error if not.
 - Where several reading orders would do, the next box is the highest free one in the narrowest
-  drawing, and then the leftmost. Boxes that only wider layouts have come as late as they can.
+  drawing, and then the leftmost. A box that it lacks comes only when none of its own is free.
 - Contradictions that are linked through shared boxes are reported as one: a circle in which every
   box is needed, and then the names of the others.
 - Reading stops at the first mistake of syntax. Other mistakes are reported together, except that

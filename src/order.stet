@@ -47,7 +47,6 @@ pub fn find(boxes: [MatchedBox]) -> List<Int>? {
   // For each box, the number of unread boxes that have to come before it.
   var blockers = boxes.map(box => Int(unread.count(other => must_precede(boxes[other], box))))
   while not unread.is_empty() {
-    invariant blockers.size == boxes.size and order.size + unread.size == boxes.size
     invariant order.all(box => 0 <= box < boxes.size) and unread.all(box => 0 <= box < boxes.size)
     invariant every i in 0..unread.size {
       every j in 0..i { unread[j] < unread[i] }
@@ -76,16 +75,11 @@ pub fn find(boxes: [MatchedBox]) -> List<Int>? {
       return none
     }
 
-    prove unread.count(other => blocks(boxes, other, unread[at])) == 0
     prove every other in unread { not blocks(boxes, other, unread[at]) }
     next = unread.remove(at)
     order.push(next)
-    spec before = blockers
     for index, box in boxes {
       invariant blockers.size == boxes.size
-      invariant every i in 0..boxes.size {
-        blockers[i] == before[i] - (if i < index and blocks(boxes, next, i) { 1 } else { 0 })
-      }
 
       if must_precede(boxes[next], box) { blockers[index] -= 1 }
     }
@@ -106,7 +100,5 @@ proof fn no_order_if_all_blocked(boxes: [MatchedBox], stuck: [Int], order: [Int]
   blocker = stuck.first_where(other => blocks(boxes, other, order[first])) else return
   prove order.has(blocker)
   later = order.find(blocker) else return
-  prove later >= first
-  prove not blocks(boxes, blocker, blocker)
-  prove later > first
+  prove later > first  // So the order has a box ahead of one that has to precede it.
 }

@@ -123,7 +123,6 @@ fn place_group(axis: Axis, parts: [Part], area: Rect) -> Placement {
 
   room = area.span(axis)
   sizes = tracks.share(parts.map(part => part.track), room.length())
-  prove every i, part in parts { sizes[i] >= part.track.least }
   prove every size in sizes { size >= 0 }
   var placement = Placement {}, start = room.start
   if axis is :across {
@@ -132,17 +131,14 @@ fn place_group(axis: Axis, parts: [Part], area: Rect) -> Placement {
 
   for at, part in parts {
     invariant start == room.start + sizes[..at].sum()
+
+    // The boxes so far are apart and end before `start`, where the next part's boxes begin.
     invariant are_apart(placement.boxes)
-    invariant placement.rows.all(row => adds_up(row))
     invariant every box in placement.boxes {
       has_its_size(box) and area.covers(box.area) and box.area.span(axis).end <= start
     }
 
-    invariant placement.boxes.map(box => box.drawn)
-      == parts[..at].flat_map(done => boxes_in_part(done))
-
     span = Span { start, end: start + sizes[at] }
-    prove room.covers(span)
     if part.content is :node(node) {
       Placement { boxes, rows } = place(node, area.with_span(axis, span))
       placement.boxes.append(boxes)

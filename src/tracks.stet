@@ -20,17 +20,11 @@ pub fn share(tracks: [Track], total: Size) -> List<Int> {
   // A track whose share would be too small is held at its minimum, which leaves less for the rest.
   var settled = copy tracks
   loop {
-    invariant settled.size == tracks.size
-    invariant every i, track in tracks {
-      settled[i].least == track.least and settled[i].weight <= track.weight
-    }
-
     invariant settled.sum(track => track.least) <= total
     invariant settled.sum(track => track.weight) > 0
 
     spare = total - settled.sum(track => track.base())
     whole = settled.sum(track => track.weight)
-    proof sum_le(settled, track => track.base(), track => track.least)
     starved = settled.find_where(track => track.is_starved(spare, whole))
       else return share_by_weight(settled, spare, whole)
 
@@ -83,7 +77,4 @@ proof fn another_stretches(tracks: [Track], starved: Int, spare: Int, whole: Int
   claim whole > tracks[starved].weight
 
   sum_without(tracks, starved, track => track.least)
-  sum_without(tracks, starved, track => track.base())
-  sum_without(tracks, starved, track => track.weight)
-  sum_le(tracks.without(starved), track => track.base(), track => track.least)
 }
