@@ -19,6 +19,12 @@ fn with_tool(scene: fn()) {
   scenarios.run(main, autostart: false, files: [("home", homepage), ("small", small)], scene)
 }
 
+fn expect_report(source: Str, options: Str, expected: Str) {
+  with_tool(() => {
+    expect run_command("- {options}", input: source) == CommandResult { stdout: expected }
+  })
+}
+
 test "it writes the order, the layout and the rectangles" with scenarios {
   expected = """
     reading order
@@ -143,4 +149,80 @@ test "a damaged wireframe is laid out or refused, and never panics" (edits: [(u1
   compiled = page.compile(wireframe.parse(characters.join(""))) catch _ { return }
   screens = compiled.versions.map(version => compiled.screen(version.layout.width))
   expect text_report.write(compiled, screens).count("\nscreen ") == screens.size
+}
+
+test "a button below a story and further right isn't placed beside it" with scenarios {
+  source = """
+    layout desktop 1000 gap=16
+    +~~~~~~~~~~~~~~~~~~~~~~~~~~~+
+    | story h=300               |
+    +~~~~~~~~~~~~~~~~~~~~~~~~~~~+
+                                  +------------+
+                                  | more       |
+                                  | w=100 h=40 |
+                                  +------------+
+    """
+  expected = """
+    reading order
+      1. story
+      2. more
+
+    layout desktop 1000 gap=16 margin=0
+      column w>=100 h=356
+        row w>=1 h=300
+          box story w>=1 h=300 share=30
+          blank share=15
+        row w=100 h=40
+          blank
+          box more w=100 h=40
+
+    screen 1184 x 356 (desktop)
+      box       x    y  width  height
+      story     0    0    784     300
+      more   1084  316    100      40
+      row at 0,0: story 784 + blank 400 = 1184
+      row at 0,316: blank 1084 + more 100 = 1184
+
+    """
+  expect_report(source, "--width 1184", expected)
+}
+
+test "a hero below a logo and a sign-in box isn't placed between them" with scenarios {
+  source = """
+    layout desktop 1000 gap=16
+    +------------+                          +------------+
+    | logo       |                          | signin     |
+    | w=100 h=40 |                          | w=100 h=40 |
+    +------------+                          +------------+
+                   +~~~~~~~~~~~~~~~~~~~~~~+
+                   | hero h=300           |
+                   +~~~~~~~~~~~~~~~~~~~~~~+
+    """
+  expected = """
+    reading order
+      1. logo
+      2. signin
+      3. hero
+
+    layout desktop 1000 gap=16 margin=0
+      column w>=216 h=356
+        row w=216 h=40
+          box logo w=100 h=40
+          blank
+          box signin w=100 h=40
+        row w>=1 h=300
+          blank share=15
+          box hero w>=1 h=300 share=25
+          blank share=15
+
+    screen 1200 x 356 (desktop)
+      box        x   y  width  height
+      logo       0   0    100      40
+      signin  1100   0    100      40
+      hero     331  56    537     300
+      row at 0,0: logo 100 + blank 984 + gap 16 + signin 100 = 1200
+      row at 0,56: blank 331 + hero 537 + blank 332 = 1200
+
+    """
+  expect_report(source, "--width 1200", expected)
 }
