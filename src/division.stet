@@ -81,11 +81,17 @@ fn join_beside_sidebars(take rows: List<Band>) -> List<Band> {
 
 fn sidebar_ends_between(upper: Band, lower: Band) -> Bool {
   columns = bands_of(upper.boxes + lower.boxes, :across)
-  columns.any(column => column.widens()) and columns.any(column => {
-    above = column.boxes.count(box => box.area.down.end <= upper.span.end)
-    not column.widens() and (above == 0 or above == column.boxes.size)
-  })
+  stories_run_on =
+    columns.any(column => column.widens() and column.reaches(upper) and column.reaches(lower))
+  stories_run_on and (lacks_sidebar(upper, columns) or lacks_sidebar(lower, columns))
 }
+
+fn lacks_sidebar(row: Band, columns: [Band]) -> Bool {
+  columns.any(column => not column.widens() and not column.reaches(row))
+}
+
+// Whether this column has one of the row's boxes.
+fn Band.reaches(self, row: Band) -> Bool { @boxes.any(box => box.area.down.overlaps(row.span)) }
 
 fn Band.widens(self) -> Bool { @boxes.any(box => box.sizing.width.stretches) }
 
