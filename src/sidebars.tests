@@ -32,10 +32,14 @@ fn random_row(edit rng: random.Rng, row: Int) -> Row {
   }
 }
 
+fn screen_width(boxes: [DrawnBox], spare: u16) -> Int {
+  placement.least_width(division.divide(boxes, 10), 5) + spare
+}
+
 fn boxes_on_screen(boxes: [DrawnBox], spare: u16) -> List<PlacedBox> {
-  root = division.divide(boxes, 10)
-  width = placement.least_width(root, 5) + spare
-  (placement.place_page(root, 5, width) else panic("the page fits")).boxes
+  placed = placement.place_page(division.divide(boxes, 10), 5, screen_width(boxes, spare))
+    else panic("the page fits")
+  placed.boxes
 }
 
 // Whether the row is below all that's drawn above it, and above all that's drawn below it.
@@ -56,6 +60,62 @@ fn faces(box: DrawnBox, other: Row) -> Bool {
 
 fn has_story_facing(row: Row, other: Row) -> Bool {
   row.any(box => box.sizing.width.stretches and faces(box, other))
+}
+
+fn ends_of(boxes: [DrawnBox]) -> Span {
+  edges = boxes.flat_map(box => [box.area.across.start, box.area.across.end]).sorted()
+  Span { start: edges[0], end: edges[edges.size - 1] }
+}
+
+fn lines_up(ends: Span, other: [DrawnBox]) -> Bool {
+  other.any(box => ends.start - 2 <= box.area.across.start <= ends.start + 2)
+    and other.any(box => ends.end - 2 <= box.area.across.end <= ends.end + 2)
+}
+
+// README.md's rule, for two rows of boxes side by side. It compares boxes, and cuts no columns.
+fn runs_past_sidebar(row: Row, other: Row) -> Bool {
+  (ends, page) = (ends_of(row), ends_of(row + other))
+  (left, right) = (ends.start - page.start, page.end - ends.end)
+  is_centred = left >= 3 and right >= 3 and left - 1 <= right <= left + 1
+  other.any(box => not box.sizing.width.stretches and not faces(box, row))
+    and (has_story_facing(row, other) or has_story_facing(other, row))
+    and (not is_centred or lines_up(ends, other))
+}
+
+test "two rows stay together exactly when the rule says so" (seed: u64) {
+  var rng = random.new(seed)
+  for _ in 0..pages_per_seed {
+    upper = random_row(edit rng, 0)
+    lower = random_row(edit rng, 1)
+    stay_together = runs_past_sidebar(upper, lower) or runs_past_sidebar(lower, upper)
+    expect division.divide(upper + lower, 10).kind() == if stay_together { "row" } else { "column" }
+  }
+}
+
+test "a centred box that lines up with nothing is centred on any screen" (seed: u64, spare: u16) {
+  var rng = random.new(seed)
+  for _ in 0..pages_per_seed {
+    rows = 2 + rng.below(5)
+    middle = rng.below(rows)
+    var above = List<DrawnBox>(), below = List<DrawnBox>()
+    for row in 0..middle { above.append(random_row(edit rng, row)) }
+    for row in middle + 1..rows { below.append(random_row(edit rng, row)) }
+
+    page = ends_of(above + below)
+    blank = 3 + rng.below(14)
+    across = Span { start: page.start + blank, end: page.end - blank }
+
+    // The rows on one side may stay together, and then they count as one.
+    if across.length() < 3 or lines_up(across, above) or lines_up(across, below) { continue }
+
+    centred = random_box(edit rng, middle, across, rng.below(2) == 0)
+    boxes = above + [centred] + below
+    screen = boxes_on_screen(boxes, spare)
+    placed = screen.first_where(box => box.drawn == centred) else panic("every box is placed")
+    (left, right) = (placed.area.across.start, screen_width(boxes, spare) - placed.area.across.end)
+    expect (left - right).abs() <= 1
+    expect has_own_lines([centred], screen)
+  }
 }
 
 test "a row is placed below another unless a story runs on between them" (seed: u64, spare: u16) {
