@@ -11,6 +11,10 @@ pub data Interlocked { names: List<Text> }
 // Empty space counts as a blank if the smallest box would fit in it. Anything less is just a gap.
 const least_blank = 3
 
+// The characters by which a centred row's blanks may differ, and so may edges that line up.
+const centring_tolerance = 1
+const edge_tolerance = 2
+
 // The characters that people leave between boxes, which stand for the layout's gap.
 table drawn_gap(axis: Axis) -> Int {
   :across => 1
@@ -20,16 +24,22 @@ table drawn_gap(axis: Axis) -> Int {
 pub fn divide(boxes: [DrawnBox], gap: Pixels) -> Node {
   require not boxes.is_empty()
 
+  divide_region(boxes, bounds_of(boxes), gap)
+}
+
+fn bounds_of(boxes: [DrawnBox]) -> Rect {
+  require not boxes.is_empty()
+
   var bounds = boxes[0].area
   for box in boxes { bounds = bounds.joined(box.area) }
-  divide_region(boxes, bounds, gap)
+  bounds
 }
 
 fn divide_region(boxes: [DrawnBox], region: Rect, gap: Pixels) -> Node fails Interlocked {
   // A grid can be cut either way, and is taken as a column of rows.
   for axis in [Axis.down, Axis.across] {
     bands = match axis {
-      :down => join_beside_sidebars(bands_of(boxes, :down))
+      :down => join_beside_sidebars(bands_of(boxes, :down), region.across)
       :across => bands_of(boxes, :across)
     }
 
@@ -64,11 +74,11 @@ fn bands_of(boxes: [DrawnBox], axis: Axis) -> List<Band> {
 // Where stories run on past the end of a fixed sidebar, a cut between them would leave a stretching
 // blank under a fixed box, and the stories' edges wouldn't line up. So those rows stay together, to
 // be cut into columns instead.
-fn join_beside_sidebars(take rows: List<Band>) -> List<Band> {
+fn join_beside_sidebars(take rows: List<Band>, width: Span) -> List<Band> {
   var joined = List<Band>()
   for row in take rows {
     var lower = row
-    while joined.last() is some(upper) and sidebar_ends_between(upper, lower) {
+    while joined.last() is some(upper) and stay_together(upper, lower, width) {
       lower = Band { span: upper.span.joined(lower.span), boxes: upper.boxes + lower.boxes }
       joined.pop()
     }
@@ -79,15 +89,34 @@ fn join_beside_sidebars(take rows: List<Band>) -> List<Band> {
   joined
 }
 
-fn sidebar_ends_between(upper: Band, lower: Band) -> Bool {
+// A drawing can't always tell a header from a sidebar, so this is a plain rule, as in README.md.
+fn stay_together(upper: Band, lower: Band, width: Span) -> Bool {
   columns = bands_of(upper.boxes + lower.boxes, :across)
   stories_run_on =
     columns.any(column => column.widens() and column.reaches(upper) and column.reaches(lower))
-  stories_run_on and (lacks_sidebar(upper, columns) or lacks_sidebar(lower, columns))
+  stories_run_on
+    and ((lacks_sidebar(upper, columns) and not stands_alone(upper, lower, width))
+      or (lacks_sidebar(lower, columns) and not stands_alone(lower, upper, width)))
 }
 
 fn lacks_sidebar(row: Band, columns: [Band]) -> Bool {
   columns.any(column => not column.widens() and not column.reaches(row))
+}
+
+// A centred row belongs to the whole width, unless it lines up, as a story between sidebars does.
+fn stands_alone(row: Band, other: Band, width: Span) -> Bool {
+  ends = bounds_of(row.boxes).across
+  is_centred(ends, width) and not lines_up(ends, other)
+}
+
+fn is_centred(ends: Span, width: Span) -> Bool {
+  (left, right) = (ends.start - width.start, width.end - ends.end)
+  min(left, right) >= least_blank and (left - right).abs() <= centring_tolerance
+}
+
+fn lines_up(ends: Span, other: Band) -> Bool {
+  other.boxes.any(box => (box.area.across.start - ends.start).abs() <= edge_tolerance)
+    and other.boxes.any(box => (box.area.across.end - ends.end).abs() <= edge_tolerance)
 }
 
 // Whether this column has one of the row's boxes.

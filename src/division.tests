@@ -41,6 +41,29 @@ test "stories that run past a fixed sidebar stay in one column" {
   expect divided(".a/.b/Cd") == "row(column(_ C) column(a b d))"
 }
 
+test "a row is centred in the width that's being divided" {
+  expect divided("xyyy/xaaB/x.C.") == "row(x column(y row(a B) row(_ C _)))"
+  expect divided("xyyyy/xaaaB/x.C..") == "row(x column(y row(column(a row(_ C _)) column(B _))))"
+}
+
+test "rows that have stayed together count as one" {
+  // f lines up with c, though not with e, which is just above it.
+  expect divided("aacdB/eeee./..f..") == "row(column(row(a c d) e row(_ f _)) column(B _))"
+
+  // Neither of the first two rows is centred, but together they are.
+  expect divided(".aa.../..d.C./eeeeeF")
+    == "column(row(_ column(a row(_ d)) _ column(_ C) _) row(e F))"
+}
+
+test "a centred box ends the stories' column, unless the sidebar is drawn down beside it" {
+  expect divided("aaaaB/..C../dddd.") == "column(row(a B) row(_ C _) row(d _))"
+  expect divided("aaaaB/..C.B/dddd.") == "row(column(a row(_ C _) d) column(B _))"
+}
+
+test "where each row has a sidebar, it's enough that one runs past the other's" {
+  expect divided("aaaa..B/..c.D..") == "row(column(a row(_ c _)) column(_ D) _ column(B _))"
+}
+
 test "an unfinished grid keeps its rows" {
   expect divided("ab/c.") == "column(row(a b) row(c _))"
   expect divided("AB/C.") == "column(row(A B _) row(C _) _)"
