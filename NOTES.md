@@ -1,13 +1,13 @@
 # Notes
 
 ## Open questions
-- **How strict is a layout's reading order?** SPEC.md doesn't say. Here a box that's drawn wholly
-  below and to the left of another, in a neighbouring column, may be read before or after it. So a
-  phone can weave a sidebar in among the stories. The drawing decides this, and not the pixel heights.
-- **Which boxes are required?** Here every box is, unless it's declared `optional`, so that a
-  misspelled name is an error and not a second box.
-- **Are boxes that aren't stories, such as adverts, free to move?** Here they aren't. An advert that
-  moves needs a different optional name in each place.
+- **Should rule 8 outrank the rule for sidebars in README.md?** Here it doesn't, since the owner asked
+  for that rule and no cleverer guess. They clash where the rule parts two stories that are drawn with
+  the same edges: one is in a centred row of several boxes that doesn't line up, or between them is a
+  row with no story running into it, or a centred box (which rule 7 keeps apart too). Drawing the
+  sidebar down beside both stories keeps their edges.
+- **Which row lacks the sidebar, if each has a fixed column that the other lacks?** Here either may:
+  the rows stay together if the rule allows it for one of those sidebars.
 
 ## Rules that must always hold
 1. Boxes never overlap, and never leave the screen.
@@ -16,10 +16,14 @@
 4. A required box that's missing from any layout is an error.
 5. The reading order has every box once, and goes against none of my layouts.
 6. I'm told of a contradiction only if there's no such order, and the boxes named really cause it.
+7. A box that I draw alone on its lines, with equal blanks to the two sides of the page, and that lines
+   up with no other row, is centred on every screen to within a pixel. It's below everything that I
+   drew above it, and above everything that I drew below it.
+8. Stretching stories that I draw one under another with the same edges, and that run on past the end
+   of a fixed sidebar, have the same edges on the screen. But see the first open question.
 
 ## Other rules
 - A drawing that straight cuts can't divide, such as a pinwheel, is an error that names its boxes.
-- A grid is a column of rows. But where stories run on past a fixed sidebar, they stay in one column.
 - A row or column stretches if any box in it does. A fixed box with room to spare sits at its top left.
 - If nothing in a row stretches, its spare pixels are a blank at its right end.
 - A box that's drawn across the whole of its column isn't listed as a row of its own.
@@ -27,6 +31,7 @@
 - A page is as short as its boxes allow, at any width. A `:` box grows only beside a taller neighbour.
 - A layout that doesn't fit its own starting width is an error. Two layouts can't share a name or width.
 - A screen under the narrowest layout's width gets that layout if it fits, and is an error if not.
+- Adverts are ordered like stories, so one that moves needs a different optional name in each place.
 - Where several reading orders would do, the next box is the highest free one in the narrowest
   drawing, and then the leftmost. A box that it lacks comes only when none of its own is free.
 - Contradictions that are linked through shared boxes are reported as one: a circle in which every

@@ -60,6 +60,12 @@ test "a centred box ends the stories' column, unless the sidebar is drawn down b
   expect divided("aaaaB/..C.B/dddd.") == "row(column(a row(_ C _) d) column(B _))"
 }
 
+// The stories a and c are drawn with the same edges, but the rule parts them. See NOTES.md.
+test "the same edges aren't enough to keep two stories in one column" {
+  expect divided("aB/.D/c.") == "column(row(a B) row(_ D) row(c _))"
+  expect divided("BaeFF/.cdd.") == "column(row(B a e F) row(_ c d _))"
+}
+
 test "where each row has a sidebar, it's enough that one runs past the other's" {
   expect divided("aaaa..B/..c.D..") == "row(column(a row(_ c _)) column(_ D) _ column(B _))"
 }
