@@ -2,7 +2,7 @@
 import ./drawing { DrawnBox }
 import ./geometry { Axis, Rect, Span }
 import ./tracks { Track }
-import ./tree { Node, Part }
+import ./tree { Node, Part, boxes_in, boxes_in_part }
 import ./words { Pixels }
 
 // Boxes that no straight cut can separate, as in a pinwheel.
@@ -23,6 +23,7 @@ table drawn_gap(axis: Axis) -> Int {
 
 pub fn divide(boxes: [DrawnBox], gap: Pixels) -> Node {
   require not boxes.is_empty()
+  claim if succeeds { is_permutation(boxes_in(result), boxes) }
 
   divide_region(boxes, bounds_of(boxes), gap)
 }
@@ -36,6 +37,8 @@ fn bounds_of(boxes: [DrawnBox]) -> Rect {
 }
 
 fn divide_region(boxes: [DrawnBox], region: Rect, gap: Pixels) -> Node fails Interlocked {
+  claim if succeeds { is_permutation(boxes_in(result), boxes) }
+
   // A grid can be cut either way, and is taken as a column of rows.
   for axis in [Axis.down, Axis.across] {
     bands = match axis {
@@ -56,9 +59,16 @@ fn divide_region(boxes: [DrawnBox], region: Rect, gap: Pixels) -> Node fails Int
 // The boxes between one cut and the next.
 data Band { span: Span, boxes: List<DrawnBox> }
 
+spec fn boxes_of(bands: [Band]) -> [DrawnBox] { bands.flat_map(band => band.boxes) }
+
 fn bands_of(boxes: [DrawnBox], axis: Axis) -> List<Band> {
+  claim is_permutation(boxes_of(result), boxes)
+
+  sorted = boxes.sorted_by(each => each.area.span(axis).start)
   var bands = List<Band>()
-  for box in boxes.sorted_by(each => each.area.span(axis).start) {
+  for at, box in sorted {
+    invariant boxes_of(bands) == sorted[..at]
+
     span = box.area.span(axis)
     if edit bands.last() is some(band) and span.start < band.span.end {
       band.span = band.span.joined(span)
@@ -75,10 +85,16 @@ fn bands_of(boxes: [DrawnBox], axis: Axis) -> List<Band> {
 // blank under a fixed box, and the stories' edges wouldn't line up. So those rows stay together, to
 // be cut into columns instead.
 fn join_beside_sidebars(take rows: List<Band>, width: Span) -> List<Band> {
+  claim boxes_of(result) == boxes_of(old rows)
+
   var joined = List<Band>()
-  for row in take rows {
+  for at, row in take rows {
+    invariant boxes_of(joined) == boxes_of((old rows)[..at])
+
     var lower = row
     while joined.last() is some(upper) and stay_together(upper, lower, width) {
+      invariant boxes_of(joined) + lower.boxes == boxes_of((old rows)[..at + 1])
+
       lower = Band { span: upper.span.joined(lower.span), boxes: upper.boxes + lower.boxes }
       joined.pop()
     }
@@ -137,9 +153,13 @@ fn blank_weights(bands: [Band], region: Span, axis: Axis) -> List<Int> {
 
 fn group(bands: [Band], blanks: [Int], region: Rect, axis: Axis, gap: Pixels) -> Node
     fails Interlocked {
+  claim if succeeds { is_permutation(boxes_in(result), boxes_of(bands)) }
+
   var parts = List<Part>()
   if blanks[0] > 0 { parts.push(blank(blanks[0])) }
   for index, band in bands {
+    invariant is_permutation(parts.flat_map(part => boxes_in_part(part)), boxes_of(bands[..index]))
+
     if index > 0 {
       parts.push(Part { track: Track { least: gap }, content: :gap })
     }

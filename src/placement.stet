@@ -2,7 +2,7 @@
 import ./drawing { DrawnBox, Extent }
 import ./geometry { Axis, Rect, Span }
 import ./tracks
-import ./tree { Node, Part }
+import ./tree { Node, Part, boxes_in, boxes_in_part }
 import ./words { Pixels }
 
 pub data PlacedBox { drawn: DrawnBox, area: Rect }
@@ -74,17 +74,6 @@ spec fn suits(span: Span, extent: Extent) -> Bool {
 spec fn adds_up(row: PlacedRow) -> Bool {
   row.pieces.sum(piece => piece.width) == row.area.across.end - row.area.across.start
     and row.pieces.all(piece => piece.width >= 0)
-}
-
-pub spec fn boxes_in(node: Node) -> [DrawnBox] {
-  match node.shape {
-    :box(box) => [box]
-    :group(_, parts) => parts.flat_map(part => boxes_in_part(part))
-  }
-}
-
-spec fn boxes_in_part(part: Part) -> [DrawnBox] {
-  if part.content is :node(node) { boxes_in(node) } else { [] }
 }
 
 fn place(node: Node, area: Rect) -> Placement {

@@ -67,10 +67,23 @@ pub fn Node.kind(self) -> Str {
 
 // The boxes, taking each row from the left and each column from the top.
 pub fn Node.boxes(self) -> List<DrawnBox> {
+  claim result == boxes_in(self)
+
   match @shape {
     :box(box) => [box]
     :group(_, parts) => parts.flat_map(part => {
       if part.content is :node(node) { node.boxes() } else { List<DrawnBox>() }
     })
   }
+}
+
+pub spec fn boxes_in(node: Node) -> [DrawnBox] {
+  match node.shape {
+    :box(box) => [box]
+    :group(_, parts) => parts.flat_map(part => boxes_in_part(part))
+  }
+}
+
+pub spec fn boxes_in_part(part: Part) -> [DrawnBox] {
+  if part.content is :node(node) { boxes_in(node) } else { [] }
 }
