@@ -24,8 +24,16 @@ table drawn_gap(axis: Axis) -> Int {
 pub fn divide(boxes: [DrawnBox], gap: Pixels) -> Node {
   require not boxes.is_empty()
   claim if succeeds { is_permutation(boxes_in(result), boxes) }
+  claim if succeeds { is_in_drawn_order(boxes_in(result)) }
 
   divide_region(boxes, bounds_of(boxes), gap)
+}
+
+// Each box is drawn left of, or else above, each box that comes after it.
+pub spec fn is_in_drawn_order(boxes: [DrawnBox]) -> Bool {
+  every j in 0..boxes.size {
+    every i in 0..j { boxes[i].area.is_ahead_of(boxes[j].area) }
+  }
 }
 
 fn bounds_of(boxes: [DrawnBox]) -> Rect {
@@ -38,6 +46,7 @@ fn bounds_of(boxes: [DrawnBox]) -> Rect {
 
 fn divide_region(boxes: [DrawnBox], region: Rect, gap: Pixels) -> Node fails Interlocked {
   claim if succeeds { is_permutation(boxes_in(result), boxes) }
+  claim if succeeds { is_in_drawn_order(boxes_in(result)) }
 
   // A grid can be cut either way, and is taken as a column of rows.
   for axis in [Axis.down, Axis.across] {
@@ -61,13 +70,30 @@ data Band { span: Span, boxes: List<DrawnBox> }
 
 spec fn boxes_of(bands: [Band]) -> [DrawnBox] { bands.flat_map(band => band.boxes) }
 
+// Whether a straight cut runs between each band and the next.
+spec fn are_cut(bands: [Band], axis: Axis) -> Bool {
+  every at in 0..bands.size { is_cut(boxes_of(bands[..at]), bands[at].boxes, axis) }
+}
+
+spec fn is_cut(earlier: [DrawnBox], later: [DrawnBox], axis: Axis) -> Bool {
+  every first in earlier {
+    every second in later { first.area.span(axis).end <= second.area.span(axis).start }
+  }
+}
+
 fn bands_of(boxes: [DrawnBox], axis: Axis) -> List<Band> {
   claim is_permutation(boxes_of(result), boxes)
+  claim are_cut(result, axis)
 
   sorted = boxes.sorted_by(each => each.area.span(axis).start)
   var bands = List<Band>()
   for at, box in sorted {
     invariant boxes_of(bands) == sorted[..at]
+    invariant are_cut(bands, axis)
+    invariant if bands.last() is some(band) {
+      is_cut(boxes_of(bands[..bands.size - 1]), sorted[at..], axis)
+        and every done in band.boxes { done.area.span(axis).end <= band.span.end }
+    }
 
     span = box.area.span(axis)
     if edit bands.last() is some(band) and span.start < band.span.end {
@@ -85,15 +111,19 @@ fn bands_of(boxes: [DrawnBox], axis: Axis) -> List<Band> {
 // blank under a fixed box, and the stories' edges wouldn't line up. So those rows stay together, to
 // be cut into columns instead.
 fn join_beside_sidebars(take rows: List<Band>, width: Span) -> List<Band> {
+  proved require are_cut(rows, :down)
   claim boxes_of(result) == boxes_of(old rows)
+  claim are_cut(result, :down)
 
   var joined = List<Band>()
   for at, row in take rows {
     invariant boxes_of(joined) == boxes_of((old rows)[..at])
+    invariant are_cut(joined, :down)
 
     var lower = row
     while joined.last() is some(upper) and stay_together(upper, lower, width) {
       invariant boxes_of(joined) + lower.boxes == boxes_of((old rows)[..at + 1])
+      invariant are_cut(joined, :down) and is_cut(boxes_of(joined), lower.boxes, :down)
 
       lower = Band { span: upper.span.joined(lower.span), boxes: upper.boxes + lower.boxes }
       joined.pop()
@@ -153,12 +183,15 @@ fn blank_weights(bands: [Band], region: Span, axis: Axis) -> List<Int> {
 
 fn group(bands: [Band], blanks: [Int], region: Rect, axis: Axis, gap: Pixels) -> Node
     fails Interlocked {
+  proved require are_cut(bands, axis)
   claim if succeeds { is_permutation(boxes_in(result), boxes_of(bands)) }
+  claim if succeeds { is_in_drawn_order(boxes_in(result)) }
 
   var parts = List<Part>()
   if blanks[0] > 0 { parts.push(blank(blanks[0])) }
   for index, band in bands {
     invariant is_permutation(parts.flat_map(part => boxes_in_part(part)), boxes_of(bands[..index]))
+    invariant is_in_drawn_order(parts.flat_map(part => boxes_in_part(part)))
 
     if index > 0 {
       parts.push(Part { track: Track { least: gap }, content: :gap })

@@ -50,3 +50,8 @@ pub fn Span.overlaps(self, other: Span) -> Bool { @start < other.end and other.s
 pub fn Rect.overlaps(self, other: Rect) -> Bool {
   @across.overlaps(other.across) and @down.overlaps(other.down)
 }
+
+// Whether this is wholly left of the other, or wholly above it.
+pub spec fn Rect.is_ahead_of(self, other: Rect) -> Bool {
+  @across.end <= other.across.start or @down.end <= other.down.start
+}
