@@ -2,7 +2,7 @@
 import ./drawing { DrawnBox }
 import ./geometry { Axis, Rect, Span }
 import ./tracks { Track }
-import ./tree { Node, Part, boxes_in, boxes_in_part }
+import ./tree { Node, Part, boxes_in, boxes_in_part, is_spaced }
 import ./words { Pixels }
 
 // Boxes that no straight cut can separate, as in a pinwheel.
@@ -25,6 +25,7 @@ pub fn divide(boxes: [DrawnBox], gap: Pixels) -> Node {
   require not boxes.is_empty()
   claim if succeeds { is_permutation(boxes_in(result), boxes) }
   claim if succeeds { is_in_drawn_order(boxes_in(result)) }
+  claim if succeeds { is_spaced(result, gap) }
 
   divide_region(boxes, bounds_of(boxes), gap)
 }
@@ -47,6 +48,7 @@ fn bounds_of(boxes: [DrawnBox]) -> Rect {
 fn divide_region(boxes: [DrawnBox], region: Rect, gap: Pixels) -> Node fails Interlocked {
   claim if succeeds { is_permutation(boxes_in(result), boxes) }
   claim if succeeds { is_in_drawn_order(boxes_in(result)) }
+  claim if succeeds { is_spaced(result, gap) }
 
   // A grid can be cut either way, and is taken as a column of rows.
   for axis in [Axis.down, Axis.across] {
@@ -186,12 +188,18 @@ fn group(bands: [Band], blanks: [Int], region: Rect, axis: Axis, gap: Pixels) ->
   proved require are_cut(bands, axis)
   claim if succeeds { is_permutation(boxes_in(result), boxes_of(bands)) }
   claim if succeeds { is_in_drawn_order(boxes_in(result)) }
+  claim if succeeds { is_spaced(result, gap) }
 
   var parts = List<Part>()
   if blanks[0] > 0 { parts.push(blank(blanks[0])) }
   for index, band in bands {
     invariant is_permutation(parts.flat_map(part => boxes_in_part(part)), boxes_of(bands[..index]))
     invariant is_in_drawn_order(parts.flat_map(part => boxes_in_part(part)))
+    invariant tree.has_gaps(parts, gap)
+      and parts.any(part => part.content is :node(_)) == (index > 0)
+    invariant every part in parts {
+      if part.content is :node(inner) { is_spaced(inner, gap) }
+    }
 
     if index > 0 {
       parts.push(Part { track: Track { least: gap }, content: :gap })

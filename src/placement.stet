@@ -2,7 +2,7 @@
 import ./drawing { DrawnBox, Extent }
 import ./geometry { Axis, Rect, Span }
 import ./tracks
-import ./tree { Node, Part, boxes_in, boxes_in_part }
+import ./tree { Node, Part, boxes_in, boxes_in_part, is_spaced }
 import ./words { Pixels }
 
 pub data PlacedBox { drawn: DrawnBox, area: Rect }
@@ -42,6 +42,12 @@ pub fn place_page(root: Node, margin: Pixels, width: Pixels) -> Placement? {
       }
   }
 
+  claim if result is some(placement) {
+    every gap: Pixels {
+      if is_spaced(root, gap) { are_spaced(placement.boxes, gap) }
+    }
+  }
+
   if width < least_width(root, margin) { return none }
 
   place(root, Rect {
@@ -59,6 +65,16 @@ pub spec fn is_sound(placement: Placement) -> Bool {
 spec fn are_apart(boxes: [PlacedBox]) -> Bool {
   every i in 0..boxes.size {
     every j in 0..i { not boxes[i].area.overlaps(boxes[j].area) }
+  }
+}
+
+// Each box is a gap or more to the left of, or else above, each box that comes after it.
+pub spec fn are_spaced(boxes: [PlacedBox], gap: Int) -> Bool {
+  every j in 0..boxes.size {
+    every i in 0..j {
+      (a, b) = (boxes[i].area, boxes[j].area)
+      a.across.end + gap <= b.across.start or a.down.end + gap <= b.down.start
+    }
   }
 }
 
@@ -82,6 +98,9 @@ fn place(node: Node, area: Rect) -> Placement {
   claim is_sound(result)
   claim every box in result.boxes { area.covers(box.area) }
   claim result.boxes.map(box => box.drawn) == boxes_in(node)
+  claim every gap: Pixels {
+    if is_spaced(node, gap) { are_spaced(result.boxes, gap) }
+  }
 
   match node.shape {
     :box(drawn) => Placement { boxes: [place_box(drawn, area)] }
@@ -109,6 +128,9 @@ fn place_group(axis: Axis, parts: [Part], area: Rect) -> Placement {
   claim is_sound(result)
   claim every box in result.boxes { area.covers(box.area) }
   claim result.boxes.map(box => box.drawn) == parts.flat_map(part => boxes_in_part(part))
+  claim every gap: Pixels {
+    if tree.are_all_spaced(parts, gap) { are_spaced(result.boxes, gap) }
+  }
 
   room = area.span(axis)
   sizes = tracks.share(parts.map(part => part.track), room.length())
@@ -125,6 +147,19 @@ fn place_group(axis: Axis, parts: [Part], area: Rect) -> Placement {
     invariant are_apart(placement.boxes)
     invariant every box in placement.boxes {
       has_its_size(box) and area.covers(box.area) and box.area.span(axis).end <= start
+    }
+
+    invariant if not parts[..at].any(done => done.content is :node(_)) {
+      placement.boxes.is_empty()
+    }
+
+    invariant every gap: Pixels {
+      if tree.are_all_spaced(parts, gap) {
+        are_spaced(placement.boxes, gap)
+          and if at > 0 and parts[at - 1].content is :gap {
+            every box in placement.boxes { box.area.span(axis).end + gap <= start }
+          }
+      }
     }
 
     span = Span { start, end: start + sizes[at] }

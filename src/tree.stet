@@ -87,3 +87,29 @@ pub spec fn boxes_in(node: Node) -> [DrawnBox] {
 pub spec fn boxes_in_part(part: Part) -> [DrawnBox] {
   if part.content is :node(node) { boxes_in(node) } else { [] }
 }
+
+// Whether each row and column has one gap of these pixels between each two nodes, and no others.
+pub spec fn is_spaced(node: Node, gap: Int) -> Bool {
+  match node.shape {
+    :box(_) => true
+    :group(_, parts) => are_all_spaced(parts, gap)
+  }
+}
+
+pub spec fn are_all_spaced(parts: [Part], gap: Int) -> Bool {
+  has_gaps(parts, gap) and every part in parts {
+    if part.content is :node(inner) { is_spaced(inner, gap) }
+  }
+}
+
+// A gap comes just before each node but the first.
+pub spec fn has_gaps(parts: [Part], gap: Int) -> Bool {
+  every at, part in parts {
+    (part.content is :gap)
+        == (parts[..at].any(before => before.content is :node(_))
+          and parts.get(at + 1) is some(next)
+          and next.content is :node(_))
+      and (part.content is not :gap or (part.track.least == gap and part.track.weight == 0))
+      and if part.content is :node(_) and at > 0 { parts[at - 1].content is not :node(_) }
+  }
+}
