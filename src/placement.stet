@@ -1,6 +1,7 @@
 // Turns rows and columns into pixel rectangles.
 import ./drawing { DrawnBox, Extent }
 import ./geometry { Axis, Rect, Span }
+import ./row_rules { edge, fills, row_count }
 import ./tracks
 import ./tree { Node, Part, boxes_in, boxes_in_part, is_spaced }
 import ./words { Pixels }
@@ -44,8 +45,13 @@ pub fn place_page(root: Node, margin: Pixels, width: Pixels) -> Placement? {
 
   claim if result is some(placement) {
     every gap: Pixels {
-      if is_spaced(root, gap) { are_spaced(placement.boxes, gap) }
+      if is_spaced(root, gap) { keeps_gap(placement, gap) }
     }
+  }
+
+  // Each row and column gets all the pixels that it has room for, and each row is listed once.
+  claim if result is some(placement) {
+    fills(root, margin, width - margin, placement) and placement.rows.size == row_count(root)
   }
 
   if width < least_width(root, margin) { return none }
@@ -60,6 +66,7 @@ pub spec fn is_sound(placement: Placement) -> Bool {
   are_apart(placement.boxes)
     and placement.boxes.all(box => has_its_size(box))
     and placement.rows.all(row => adds_up(row))
+    and placement.rows.all(row => row_rules.agrees_with(row, placement.boxes))
 }
 
 spec fn are_apart(boxes: [PlacedBox]) -> Bool {
@@ -68,8 +75,12 @@ spec fn are_apart(boxes: [PlacedBox]) -> Bool {
   }
 }
 
+pub spec fn keeps_gap(placement: Placement, gap: Int) -> Bool {
+  are_spaced(placement.boxes, gap) and placement.rows.all(row => row_rules.has_gaps_of(row, gap))
+}
+
 // Each box is a gap or more to the left of, or else above, each box that comes after it.
-pub spec fn are_spaced(boxes: [PlacedBox], gap: Int) -> Bool {
+spec fn are_spaced(boxes: [PlacedBox], gap: Int) -> Bool {
   every j in 0..boxes.size {
     every i in 0..j {
       (a, b) = (boxes[i].area, boxes[j].area)
@@ -99,8 +110,11 @@ fn place(node: Node, area: Rect) -> Placement {
   claim every box in result.boxes { area.covers(box.area) }
   claim result.boxes.map(box => box.drawn) == boxes_in(node)
   claim every gap: Pixels {
-    if is_spaced(node, gap) { are_spaced(result.boxes, gap) }
+    if is_spaced(node, gap) { keeps_gap(result, gap) }
   }
+
+  claim result.rows.size == row_count(node)
+  claim fills(node, area.across.start, area.across.end, result)
 
   match node.shape {
     :box(drawn) => Placement { boxes: [place_box(drawn, area)] }
@@ -125,11 +139,21 @@ fn place_group(axis: Axis, parts: [Part], area: Rect) -> Placement {
       and part.least(axis.other()) <= area.span(axis.other()).end - area.span(axis.other()).start
   }
 
+  proved require parts.all(part => part.asks_for_its_size(axis))
   claim is_sound(result)
   claim every box in result.boxes { area.covers(box.area) }
   claim result.boxes.map(box => box.drawn) == parts.flat_map(part => boxes_in_part(part))
   claim every gap: Pixels {
-    if tree.are_all_spaced(parts, gap) { are_spaced(result.boxes, gap) }
+    if tree.are_all_spaced(parts, gap) { keeps_gap(result, gap) }
+  }
+
+  claim result.rows.size == Int(axis is :across) + parts.sum(part => row_rules.rows_in_part(part))
+  claim match axis {
+    :down => row_rules.column_fills(parts, area.across.start, area.across.end, result)
+    :across => result.rows.first() is some(row)
+      and row.area == area
+      and row_rules.lists(row.pieces, parts)
+      and row_rules.row_fills(parts, row, result)
   }
 
   room = area.span(axis)
@@ -138,6 +162,12 @@ fn place_group(axis: Axis, parts: [Part], area: Rect) -> Placement {
   var placement = Placement {}, start = room.start
   if axis is :across {
     placement.rows.push(PlacedRow { area, pieces: pieces(parts, sizes) })
+  }
+
+  spec own_rows = placement.rows  // A column has none.
+  prove every row in own_rows { row_rules.lists(row.pieces, parts) }
+  prove every row in own_rows {
+    every at in 0..=parts.size { edge(row, at) == room.start + sizes[..at].sum() }
   }
 
   for at, part in parts {
@@ -149,35 +179,62 @@ fn place_group(axis: Axis, parts: [Part], area: Rect) -> Placement {
       has_its_size(box) and area.covers(box.area) and box.area.span(axis).end <= start
     }
 
+    // A gap keeps the next part that far from all the boxes so far.
     invariant if not parts[..at].any(done => done.content is :node(_)) {
       placement.boxes.is_empty()
     }
 
     invariant every gap: Pixels {
       if tree.are_all_spaced(parts, gap) {
-        are_spaced(placement.boxes, gap)
+        keeps_gap(placement, gap)
           and if at > 0 and parts[at - 1].content is :gap {
             every box in placement.boxes { box.area.span(axis).end + gap <= start }
           }
       }
     }
 
-    span = Span { start, end: start + sizes[at] }
-    if part.content is :node(node) {
-      Placement { boxes, rows } = place(node, area.with_span(axis, span))
-      placement.boxes.append(boxes)
-      placement.rows.append(rows)
+    // The group's own row agrees with the parts that are done, and the rows inside those are whole.
+    invariant placement.rows.all(row => adds_up(row))
+    invariant own_rows.is_prefix_of(placement.rows)
+    invariant placement.rows.size
+      == own_rows.size + parts[..at].sum(done => row_rules.rows_in_part(done))
+    invariant every i in own_rows.size..placement.rows.size {
+      row_rules.agrees_with(placement.rows[i], placement.boxes)
     }
+
+    invariant every row in own_rows {
+      every i in 0..at { row_rules.piece_agrees(row, i, placement.boxes) }
+    }
+
+    invariant match axis {
+      :down => row_rules.column_fills(parts[..at], area.across.start, area.across.end, placement)
+      :across => row_rules.row_fills(parts[..at], own_rows[0], placement)
+    }
+
+    span = Span { start, end: start + sizes[at] }
+    if part.content is :node(node) { placement.append(place(node, area.with_span(axis, span))) }
 
     start = span.end
   }
 
+  prove every row in own_rows { row_rules.agrees_with(row, placement.boxes) }
+  prove every row in placement.rows { row_rules.agrees_with(row, placement.boxes) }
   placement
+}
+
+fn Placement.append(edit self, take other: Placement) {
+  claim @boxes == old @boxes + old other.boxes and @rows == old @rows + old other.rows
+  claim row_rules.includes(self, old self) and row_rules.includes(self, old other)
+
+  Placement { boxes, rows } = take other
+  @boxes.append(boxes)
+  @rows.append(rows)
 }
 
 fn pieces(parts: [Part], widths: [Int]) -> List<Piece> {
   require parts.size == widths.size
   claim result.map(piece => piece.width) == widths
+  claim every at, part in parts { row_rules.names(result[at].role, part) }
 
   List.filled_by(parts.size, at => Piece { role: role(parts[at]), width: widths[at] })
 }

@@ -20,11 +20,13 @@ pub type Node { pub readonly sizing: Sizing, pub readonly shape: Shape }
         and part.least(axis.other()) <= @sizing.extent(axis.other()).least
     }
   }
+  claim if @shape is :group(axis, parts) { parts.all(part => part.asks_for_its_size(axis)) }
 
 pub fn Node.of_box(take box: DrawnBox) -> Node { Node { sizing: box.sizing, shape: :box(box) } }
 
 pub fn Node.of_parts(axis: Axis, take parts: List<Part>) -> Node {
   require every part in parts { part.least(axis) <= part.track.least }
+  proved require parts.all(part => part.asks_for_its_size(axis))
 
   lengthwise = Extent {
     least: parts.sum(part => part.track.least),
@@ -50,6 +52,13 @@ fn thickness(parts: [Part], axis: Axis) -> Extent {
 // The room that the boxes in this part need.
 pub fn Part.least(self, axis: Axis) -> Size {
   if @content is :node(node) { node.sizing.extent(axis).least } else { 0 }
+}
+
+// A fixed node's track is exactly as long as the node.
+pub spec fn Part.asks_for_its_size(self, axis: Axis) -> Bool {
+  if @content is :node(node) and not node.sizing.extent(axis).stretches {
+    @track.least == node.sizing.extent(axis).least and @track.weight == 0
+  }
 }
 
 // Only boxes make a group stretch. Blanks just take up what's left in it.
