@@ -20,7 +20,13 @@ pub type Node { pub readonly sizing: Sizing, pub readonly shape: Shape }
         and part.least(axis.other()) <= @sizing.extent(axis.other()).least
     }
   }
-  claim if @shape is :group(axis, parts) { parts.all(part => part.asks_for_its_size(axis)) }
+
+  // It's no more than that, so a screen is never refused for pixels that nothing needs.
+  claim if @shape is :group(axis, parts) {
+    least = @sizing.extent(axis.other()).least
+    parts.all(part => part.asks_for_its_size(axis))
+      and (least == 0 or parts.any(part => part.least(axis.other()) == least))
+  }
 
 pub fn Node.of_box(take box: DrawnBox) -> Node { Node { sizing: box.sizing, shape: :box(box) } }
 
@@ -54,10 +60,13 @@ pub fn Part.least(self, axis: Axis) -> Size {
   if @content is :node(node) { node.sizing.extent(axis).least } else { 0 }
 }
 
-// A fixed node's track is exactly as long as the node.
+// A node's track asks for just what the node needs, and a blank's for nothing.
 pub spec fn Part.asks_for_its_size(self, axis: Axis) -> Bool {
-  if @content is :node(node) and not node.sizing.extent(axis).stretches {
-    @track.least == node.sizing.extent(axis).least and @track.weight == 0
+  match @content {
+    :node(node) => @track.least == node.sizing.extent(axis).least
+      and (node.sizing.extent(axis).stretches or @track.weight == 0)
+    :blank => @track.least == 0
+    :gap => true
   }
 }
 
