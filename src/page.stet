@@ -5,34 +5,58 @@ import ./matching
 import ./mistake { Mistake }
 import ./order
 import ./placement { PlacedBox, Placement }
-import ./tree { Node }
+import ./row_rules
+import ./tree { Node, boxes_in, is_spaced }
 import ./wireframe { Layout, Wireframe }
 import ./words { Pixels }
 
-pub data Version { layout: Layout, root: Node }
+pub type Version { pub readonly layout: Layout, pub readonly root: Node }
+  claim is_permutation(boxes_in(@root), @layout.boxes)
+  claim is_spaced(@root, @layout.gap)
+
+fn Version.new(take layout: Layout) -> Version {
+  root = division.divide(layout.boxes, layout.gap)
+  Version { layout, root }
+}
 
 pub fn Version.least_width(self) -> Int { placement.least_width(@root, @layout.margin) }
+
+spec fn Version.fits(self, width: Int) -> Bool {
+  @root.sizing.width.least + 2 * @layout.margin <= width
+}
 
 pub type Page {
   pub readonly reading_order: List<Text>,
   pub readonly versions: List<Version>,  // the narrowest first
 }
+  claim @versions.size > 0 and wireframe.are_by_width(@versions.map(version => version.layout))
+  claim every version in @versions { version.fits(version.layout.width) }
 
 pub data Rejected { mistakes: List<Mistake> }
 
 pub fn compile(source: Wireframe) -> Page {
   require not source.layouts.is_empty()
+  proved require wireframe.are_by_width(source.layouts)
   claim if succeeds { has_every_required_box(source) }
+  claim if succeeds {
+    result.versions.map(version => version.layout) == source.layouts
+  }
 
   var mistakes = missing_boxes(source), versions = List<Version>()
-  for layout in source.layouts {
-    root = division.divide(layout.boxes, layout.gap) catch interlocked {
+  for at, layout in source.layouts {
+    invariant versions.size <= at
+    invariant if versions.size == at {
+      versions.map(version => version.layout) == source.layouts[..at]
+    }
+
+    invariant if mistakes.is_empty() { versions.all(version => version.fits(version.layout.width)) }
+
+    version = Version(layout) catch interlocked {
       names = interlocked.names.join(", ")
       mistakes.push(mistake_in(layout, "has boxes that no straight cut can separate: {names}"))
       continue
     }
 
-    version = Version { layout, root }
     needed = version.least_width()
     if needed > layout.width {
       mistakes.push(mistake_in(layout, "starts at {layout.width} px, but needs {needed} px"))
@@ -97,7 +121,13 @@ pub data TooNarrow { width: Pixels, layout: Text, needed: Int }
 
 // Uses the widest layout that starts at or below `width`, or else the narrowest.
 pub fn Page.screen(self, width: Pixels) -> Screen {
-  claim if succeeds { placement.is_sound(result.placement) }
+  claim any version in @versions {
+    @is_for(version, width)
+      and if version.fits(width) { succeeds and result.shows(version, width) } else { fails }
+  }
+
+  // Only a screen that's under every layout's width can be too narrow.
+  claim if @versions.any(version => version.layout.width <= width) { succeeds }
 
   version = @versions.last_where(each => each.layout.width <= width) else @versions[0]
   Version { layout, root } = version
@@ -105,6 +135,34 @@ pub fn Page.screen(self, width: Pixels) -> Screen {
     else fail TooNarrow { width, layout: layout.name, needed: version.least_width() }
   height = placement.page_height(root, layout.margin)
   Screen { width, height, layout: layout.name, placement: placed }
+}
+
+spec fn Page.is_for(self, version: Version, width: Int) -> Bool {
+  start = version.layout.width
+  if start <= width {
+    @versions.all(other => not (start < other.layout.width <= width))
+  } else {
+    @versions.all(other => start <= other.layout.width)
+  }
+}
+
+spec fn Screen.shows(self, version: Version, width: Int) -> Bool {
+  (layout, root) = (version.layout, version.root)
+  margin = layout.margin
+  @width == width
+    and @layout == layout.name
+    and @height == root.sizing.height.least + 2 * margin
+    and is_permutation(@placement.boxes.map(box => box.drawn), layout.boxes)
+    and placement.is_sound(@placement)
+    and placement.keeps_gap(@placement, layout.gap)
+    and row_rules.fills(root, margin, width - margin, @placement)
+    and @placement.rows.size == row_rules.row_count(root)
+    and every box in @placement.boxes {
+      margin <= box.area.across.start
+        and box.area.across.end <= width - margin
+        and margin <= box.area.down.start
+        and box.area.down.end <= @height - margin
+    }
 }
 
 pub fn Page.in_reading_order(self, boxes: [PlacedBox]) -> List<PlacedBox> {

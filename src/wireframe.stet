@@ -20,8 +20,16 @@ pub data Wireframe {
   declared: Map<Text, Presence> = Map(),
 }
 
+pub spec fn are_by_width(layouts: [Layout]) -> Bool {
+  every j in 0..layouts.size {
+    every i in 0..j { layouts[i].width <= layouts[j].width }
+  }
+}
+
 pub fn parse(source: Str) -> Wireframe {
-  claim if succeeds { not result.layouts.is_empty() }
+  claim if succeeds {
+    not result.layouts.is_empty() and are_by_width(result.layouts)
+  }
 
   var lines = source.trim_prefix("\u{feff}").lines().map(text => text.cut('#').0)
   var wireframe = Wireframe {}
