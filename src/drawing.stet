@@ -18,11 +18,17 @@ pub fn Sizing.extent(self, axis: Axis) -> Extent {
 
 pub data DrawnBox { name: Text, area: Rect, sizing: Sizing }
 
-// Returns the boxes by their top left corners, line by line. No two have the same name.
+pub spec fn has_distinct_names(boxes: [DrawnBox]) -> Bool { boxes.all_distinct(box => box.name) }
+
+// Returns the boxes by their top left corners, line by line.
 pub fn parse(lines: [Str], first_line: Int) -> List<DrawnBox> {
+  claim if succeeds { has_distinct_names(result) }
+
   boxes = outline.trace(lines, first_line).map(traced => parse_box(traced))
   var names = Set<Text>()
-  for box in boxes {
+  for at, box in boxes {
+    invariant has_distinct_names(boxes[..at]) and boxes[..at].all(done => names.has(done.name))
+
     if not names.add(box.name) {
       fail Mistake { line: box.area.down.start, message: "{box.name} is drawn twice in one layout" }
     }

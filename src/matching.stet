@@ -15,8 +15,15 @@ pub data MatchedBox { name: Text, spots: List<Spot?> }
 // Takes each layout's boxes by rank. Returns those of the narrowest layout first, line by line, and
 // then those that each wider one adds.
 pub fn match_boxes(layouts: [List<DrawnBox>]) -> List<MatchedBox> {
+  claim are_matched(result, layouts)
+
   var matched = Map<Text, MatchedBox>()
   for layout, boxes in layouts {
+    invariant every name, box in matched { box.name == name and is_in_place(box, layouts) }
+    invariant every done in 0..layout {
+      every box in layouts[done] { has_spot(matched.get(box.name), done) }
+    }
+
     for box in boxes.sorted_by(each => (each.area.down.start, each.area.across.start)) {
       if not matched.has(box.name) {
         matched[box.name] = MatchedBox { name: box.name, spots: List.filled(layouts.size, none) }
@@ -24,11 +31,46 @@ pub fn match_boxes(layouts: [List<DrawnBox>]) -> List<MatchedBox> {
     }
 
     for rank, box in boxes {
+      invariant every name, each in matched { each.name == name and is_in_place(each, layouts) }
+      invariant every done in 0..layout {
+        every each in layouts[done] { has_spot(matched.get(each.name), done) }
+      }
+
+      invariant every each in boxes[..rank] { has_spot(matched.get(each.name), layout) }
+
       matched[box.name].spots[layout] = Spot { rank, lines: box.area.down }
     }
   }
 
   matched.values()
+}
+
+// Each name that's drawn is matched once, with a spot in each layout that draws it.
+pub spec fn are_matched(matched: [MatchedBox], layouts: [List<DrawnBox>]) -> Bool {
+  matched.all_distinct(box => box.name)
+    and matched.all(box => is_in_place(box, layouts))
+    and every layout, boxes in layouts {
+      every box in boxes {
+        matched.any(each => each.name == box.name and has_spot(each, layout))
+      }
+    }
+}
+
+// Some layout draws the box, and its spots are where the layouts really have it.
+spec fn is_in_place(box: MatchedBox, layouts: [List<DrawnBox>]) -> Bool {
+  box.spots.size == layouts.size
+    and layouts.any(boxes => draws(boxes, box.name))
+    and every layout, boxes in layouts {
+      if box.spots[layout] is some(spot) {
+        boxes.get(spot.rank) is some(drawn)
+          and drawn.name == box.name
+          and drawn.area.down == spot.lines
+      }
+    }
+}
+
+spec fn has_spot(box: MatchedBox?, layout: Int) -> Bool {
+  box is some(found) and 0 <= layout < found.spots.size and found.spots[layout] is not none
 }
 
 pub data Missing { name: Text, layout: Int }

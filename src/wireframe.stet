@@ -31,6 +31,10 @@ pub fn parse(source: Str) -> Wireframe {
     not result.layouts.is_empty() and are_by_width(result.layouts)
   }
 
+  claim if succeeds {
+    result.layouts.all(layout => drawing.has_distinct_names(layout.boxes))
+  }
+
   var lines = source.trim_prefix("\u{feff}").lines().map(text => text.cut('#').0)
   var wireframe = Wireframe {}
   for index in 0..lines.size {
