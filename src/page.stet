@@ -1,9 +1,11 @@
 // Compiles a wireframe into a page, which can be laid out on any screen.
 import ./conflicts { Conflict }
 import ./division
+import ./drawing { DrawnBox, has_distinct_names }
 import ./matching
 import ./mistake { Mistake }
 import ./order
+import ./order_rules { follows_drawing, is_order_for }
 import ./placement { PlacedBox, Placement }
 import ./row_rules
 import ./tree { Node, boxes_in, is_spaced }
@@ -12,9 +14,12 @@ import ./words { Pixels }
 
 pub type Version { pub readonly layout: Layout, pub readonly root: Node }
   claim is_permutation(boxes_in(@root), @layout.boxes)
+  claim has_distinct_names(@layout.boxes) and division.is_in_drawn_order(boxes_in(@root))
   claim is_spaced(@root, @layout.gap)
 
 fn Version.new(take layout: Layout) -> Version {
+  proved require has_distinct_names(layout.boxes)
+
   root = division.divide(layout.boxes, layout.gap)
   Version { layout, root }
 }
@@ -31,12 +36,21 @@ pub type Page {
 }
   claim @versions.size > 0 and wireframe.are_by_width(@versions.map(version => version.layout))
   claim every version in @versions { version.fits(version.layout.width) }
+  claim is_order_for(@reading_order, ranked(@versions))
+
+  // No box is read after one that's drawn directly below it, or directly to its right.
+  claim every version in @versions { follows_drawing(@reading_order, version.layout.boxes) }
+
+spec fn ranked(versions: [Version]) -> [List<DrawnBox>] {
+  versions.map(version => boxes_in(version.root))
+}
 
 pub data Rejected { mistakes: List<Mistake> }
 
 pub fn compile(source: Wireframe) -> Page {
   require not source.layouts.is_empty()
   proved require wireframe.are_by_width(source.layouts)
+  proved require source.layouts.all(layout => has_distinct_names(layout.boxes))
   claim if succeeds { has_every_required_box(source) }
   claim if succeeds {
     result.versions.map(version => version.layout) == source.layouts
@@ -75,7 +89,14 @@ pub fn compile(source: Wireframe) -> Page {
   }
 
   if not mistakes.is_empty() { fail Rejected { mistakes } }
-  Page { reading_order: found.map(box => boxes[box].name), versions }
+
+  reading_order = found.map(box => boxes[box].name)
+  proof order_rules.names_are_in_order(boxes, ranked(versions), found, reading_order)
+  prove every version in versions { follows_drawing(reading_order, version.layout.boxes) } by {
+    order_rules.ranks_follow_drawing(reading_order, boxes_in(version.root), version.layout.boxes)
+  }
+
+  Page { reading_order, versions }
 }
 
 pub spec fn has_every_required_box(source: Wireframe) -> Bool {
