@@ -57,7 +57,7 @@ pub spec fn are_matched(matched: [MatchedBox], layouts: [List<DrawnBox>]) -> Boo
 }
 
 // Some layout draws the box, and its spots are where the layouts really have it.
-spec fn is_in_place(box: MatchedBox, layouts: [List<DrawnBox>]) -> Bool {
+pub spec fn is_in_place(box: MatchedBox, layouts: [List<DrawnBox>]) -> Bool {
   box.spots.size == layouts.size
     and layouts.any(boxes => draws(boxes, box.name))
     and every layout, boxes in layouts {

@@ -1,8 +1,8 @@
 // What a reading order has to be, in the boxes' names. Only claims use this.
 import ./division
 import ./drawing { DrawnBox, has_distinct_names }
-import ./matching { MatchedBox, are_matched, draws }
-import ./order { is_reading_order }
+import ./matching { MatchedBox, are_matched, draws, is_in_place }
+import ./order { is_reading_order, must_precede }
 
 // Takes each layout's boxes by rank. The order has each of their names once, and no others.
 pub spec fn is_order_for(names: [Text], layouts: [List<DrawnBox>]) -> Bool {
@@ -59,4 +59,47 @@ pub proof fn names_are_in_order(
   require is_reading_order(matched, found)
   require names.size == found.size and every at, box in found { names[at] == matched[box].name }
   claim is_order_for(names, layouts)
+}
+
+// If the search finds no order for the matched boxes, there's none for the layouts.
+pub proof fn no_order_of_names(
+  matched: [MatchedBox],
+  layouts: [List<DrawnBox>],
+  names: List<Text>,
+) {
+  require are_matched(matched, layouts)
+  require every found: List<Int> { not is_reading_order(matched, found) }
+  claim not is_order_for(names, layouts)
+
+  if not is_order_for(names, layouts) { return }
+  found = names.map(name => matched.find_where(box => box.name == name) else 0)
+  prove every at, name in names {
+    0 <= found[at] < matched.size and matched[found[at]].name == name
+  }
+
+  prove every box in 0..matched.size { found.has(box) }
+  prove found.all_distinct(box => box)
+  pigeonhole_in_range(found, box => box, 0, matched.size)
+  pigeonhole(range_list(0, matched.size), box => box, found)
+  prove every i in 0..found.size {
+    every j in 0..i { not must_precede(matched[found[i]], matched[found[j]]) }
+  } by {
+    demand_is_met(matched[found[i]], matched[found[j]], layouts, names, i, j)
+  }
+
+  prove is_reading_order(matched, found)
+}
+
+proof fn demand_is_met(
+  first: MatchedBox,
+  second: MatchedBox,
+  layouts: [List<DrawnBox>],
+  names: [Text],
+  i: Int,
+  j: Int,
+) {
+  require is_in_place(first, layouts) and is_in_place(second, layouts)
+  require layouts.all(boxes => respects(names, boxes))
+  require 0 <= j < i < names.size and names[i] == first.name and names[j] == second.name
+  claim not must_precede(first, second)
 }

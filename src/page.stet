@@ -82,21 +82,39 @@ pub fn compile(source: Wireframe) -> Page {
   // A drawing that can't be divided has no reading order to compare.
   if versions.size < source.layouts.size { fail Rejected { mistakes } }
 
-  boxes = matching.match_boxes(versions.map(version => version.root.boxes()))
-  found = order.find(boxes) else {
-    mistakes.append(conflicts.find(boxes).map(conflict => explain(conflict, source.layouts)))
+  reading_order = find_order(versions) catch contradicted {
+    mistakes.append(contradicted.conflicts.map(conflict => explain(conflict, source.layouts)))
     fail Rejected { mistakes }
   }
 
   if not mistakes.is_empty() { fail Rejected { mistakes } }
-
-  reading_order = found.map(box => boxes[box].name)
-  proof order_rules.names_are_in_order(boxes, ranked(versions), found, reading_order)
   prove every version in versions { follows_drawing(reading_order, version.layout.boxes) } by {
     order_rules.ranks_follow_drawing(reading_order, boxes_in(version.root), version.layout.boxes)
   }
 
   Page { reading_order, versions }
+}
+
+data Contradicted { conflicts: List<Conflict> }
+
+fn find_order(versions: [Version]) -> List<Text> {
+  claim if succeeds { is_order_for(result, ranked(versions)) }
+  claim if fails {
+    every names: List<Text> { not is_order_for(names, ranked(versions)) }
+  }
+
+  boxes = matching.match_boxes(versions.map(version => version.root.boxes()))
+  found = order.find(boxes) else {
+    prove every names: List<Text> { not is_order_for(names, ranked(versions)) } by {
+      order_rules.no_order_of_names(boxes, ranked(versions), names)
+    }
+
+    fail Contradicted { conflicts: conflicts.find(boxes) }
+  }
+
+  names = found.map(box => boxes[box].name)
+  proof order_rules.names_are_in_order(boxes, ranked(versions), found, names)
+  names
 }
 
 pub spec fn has_every_required_box(source: Wireframe) -> Bool {
