@@ -2,7 +2,7 @@
 import ./conflicts { Conflict }
 import ./division
 import ./drawing { DrawnBox, has_distinct_names }
-import ./matching
+import ./matching { Missing }
 import ./mistake { Mistake }
 import ./order
 import ./order_rules { follows_drawing, is_order_for }
@@ -19,6 +19,10 @@ pub type Version { pub readonly layout: Layout, pub readonly root: Node }
 
 fn Version.new(take layout: Layout) -> Version {
   proved require has_distinct_names(layout.boxes)
+  claim if succeeds { result.is_made_of(old layout) }
+  claim every version: Version {
+    if version.is_made_of(old layout) { succeeds and result == version }
+  }
 
   root = division.divide(layout.boxes, layout.gap)
   Version { layout, root }
@@ -45,6 +49,20 @@ spec fn ranked(versions: [Version]) -> [List<DrawnBox>] {
   versions.map(version => boxes_in(version.root))
 }
 
+spec fn Page.is_made_of(self, layouts: [Layout]) -> Bool { are_made_of(@versions, layouts) }
+
+spec fn are_made_of(versions: [Version], layouts: [Layout]) -> Bool {
+  versions.size == layouts.size
+    and every at, version in versions { version.is_made_of(layouts[at]) }
+}
+
+spec fn Version.is_made_of(self, layout: Layout) -> Bool {
+  @layout == layout
+    and layout.boxes.size > 0
+    and division.divide(layout.boxes, layout.gap) returns root
+    and root == @root
+}
+
 pub data Rejected { mistakes: List<Mistake> }
 
 pub fn compile(source: Wireframe) -> Page {
@@ -52,15 +70,22 @@ pub fn compile(source: Wireframe) -> Page {
   proved require wireframe.are_by_width(source.layouts)
   proved require source.layouts.all(layout => has_distinct_names(layout.boxes))
   claim if succeeds { has_every_required_box(source) }
-  claim if succeeds {
-    result.versions.map(version => version.layout) == source.layouts
+  claim if succeeds { result.is_made_of(source.layouts) }
+
+  // Nothing is refused without cause: if the layouts make any Page at all, they compile.
+  claim every other: Page {
+    if has_every_required_box(source) and other.is_made_of(source.layouts) { succeeds }
   }
 
   var mistakes = missing_boxes(source), versions = List<Version>()
   for at, layout in source.layouts {
     invariant versions.size <= at
-    invariant if versions.size == at {
-      versions.map(version => version.layout) == source.layouts[..at]
+    invariant if versions.size == at { are_made_of(versions, source.layouts[..at]) }
+
+    invariant every other: Page {
+      if has_every_required_box(source) and other.is_made_of(source.layouts) {
+        mistakes.is_empty() and versions == other.versions[..at]
+      }
     }
 
     invariant if mistakes.is_empty() { versions.all(version => version.fits(version.layout.width)) }
@@ -127,9 +152,14 @@ pub spec fn has_every_required_box(source: Wireframe) -> Bool {
 }
 
 fn missing_boxes(source: Wireframe) -> List<Mistake> {
-  claim if result.is_empty() { has_every_required_box(source) }
+  claim result.is_empty() == has_every_required_box(source)
 
   found = matching.find_missing(source.layouts.map(layout => layout.boxes), source.declared)
+  prove if found.first() is some(first) {
+    found.has(Missing { name: first.name, layout: first.layout })
+      and not has_every_required_box(source)
+  }
+
   found.map(missing => {
     mistake_in(source.layouts[missing.layout], "is missing the required box {missing.name}")
   })
