@@ -16,6 +16,8 @@ pub data Conflict {
 
 // Returns one conflict for each knot of boxes, since one misplaced box can contradict many others.
 pub fn find(boxes: [MatchedBox]) -> List<Conflict> {
+  claim result.all(conflict => is_circle(conflict.circle, boxes))
+
   precedes = Graph.of(boxes, (edges, first) => {
     for index, second in boxes {
       if order.must_precede(first, second) { edges.add(index) }
@@ -32,6 +34,23 @@ pub fn find(boxes: [MatchedBox]) -> List<Conflict> {
       also_involved: knot.filter(box => not circle.has(box)).map(box => boxes[box].name),
     }
   })
+}
+
+spec fn is_circle(circle: [Demand], boxes: [MatchedBox]) -> Bool {
+  every at, link in circle {
+    link.second == circle[(at + 1) % circle.size].first and any first in boxes {
+      any second in boxes { link.is_about(first, second) }
+    }
+  }
+}
+
+spec fn Demand.is_about(self, first: MatchedBox, second: MatchedBox) -> Bool {
+  @first == first.name
+    and @second == second.name
+    and first.spots.get(@layout) is some(some(a))
+    and second.spots.get(@layout) is some(some(b))
+    and a.rank < b.rank
+    and a.lines.start < b.lines.end
 }
 
 // The shortest circle through one box may have a smaller circle among its other boxes, and would
@@ -52,6 +71,8 @@ fn circle_through(precedes: Graph, start: Int) -> List<Int> {
 }
 
 fn demand(first: MatchedBox, second: MatchedBox) -> Demand {
+  claim result.is_about(first, second)
+
   layout = order.demanding_layout(first, second) else panic("a circle follows demands")
   (some(a), some(b)) =
     (first.spots[layout], second.spots[layout]) else panic("a layout has the boxes that it orders")
