@@ -20,7 +20,7 @@ pub spec fn respects(names: [Text], ranked: [DrawnBox]) -> Bool {
   }
 }
 
-spec fn is_read_before(names: [Text], first: DrawnBox, second: DrawnBox) -> Bool {
+pub spec fn is_read_before(names: [Text], first: DrawnBox, second: DrawnBox) -> Bool {
   every i, one in names {
     every j, other in names {
       if one == first.name and other == second.name { i < j }

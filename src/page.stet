@@ -235,7 +235,19 @@ spec fn Screen.shows(self, version: Version, width: Int) -> Bool {
 }
 
 pub fn Page.in_reading_order(self, boxes: [PlacedBox]) -> List<PlacedBox> {
+  claim is_permutation(result, boxes)
+  claim every j in 0..result.size {
+    every i in 0..j {
+      not order_rules.is_read_before(@reading_order, result[j].drawn, result[i].drawn)
+    }
+  }
+
   var positions = Map<Text, Int>()
-  for position, name in @reading_order { positions[name] = position }
+  for position, name in @reading_order {
+    invariant every done, at in positions { 0 <= at < position and @reading_order[at] == done }
+
+    positions[name] = position
+  }
+
   boxes.sorted_by(box => positions[box.drawn.name])
 }
