@@ -1,7 +1,7 @@
 // Lets tests write a drawing in a few characters.
 import random
 import ./division
-import ./drawing { DrawnBox }
+import ./drawing { DrawnBox, Extent, Sizing }
 import ./geometry { Axis, Rect, Span }
 
 // Turns a grid such as "aaB/cdB" into a drawing. Each letter is a box over the cells that have it,
@@ -9,23 +9,51 @@ import ./geometry { Axis, Rect, Span }
 // a small letter stretches both ways from 20 by 30.
 pub fn sketch(grid: Str) -> Text {
   rows = grid.split('/').list()
-  var sheet = List.filled(rows.size * 5, List.filled(rows[0].size * 8, u8(' ')))
-  for letter in Set.of(grid.bytes.filter(cell => cell.is_letter())) {
+  boxes = Set.of(grid.bytes.filter(cell => cell.is_letter())).map(letter => {
     first = rows.find_where(row => row.has(letter)) else panic("the letter is in the grid")
-    top = first * 5
-    bottom = top + rows.count(row => row.has(letter)) * 5 - 1
-    left = rows[first].bytes.find_or_end(letter) * 8
-    right = left + rows[first].bytes.count(cell => cell == letter) * 8 - 2
+    top = 1 + first * 5
+    left = 1 + rows[first].bytes.find_or_end(letter) * 8
+    area = Rect {
+      across: Span {
+        start: left,
+        end: left + rows[first].bytes.count(cell => cell == letter) * 8 - 1,
+      },
+      down: Span { start: top, end: top + rows.count(row => row.has(letter)) * 5 },
+    }
 
-    is_fixed = letter is 'A'..='Z'
+    stretches = letter is 'a'..='z'
+    sizing = Sizing {
+      width: Extent { least: if stretches { 20 } else { 100 }, stretches },
+      height: Extent { least: if stretches { 30 } else { 50 }, stretches },
+    }
+
+    DrawnBox { name: "{Char(letter)}", area, sizing }
+  })
+
+  draw(boxes, 1)
+}
+
+// The lines of a file that have these boxes, from the line that's numbered `first_line`.
+pub fn draw(boxes: [DrawnBox], first_line: Int) -> Text {
+  var sheet = List<List<u8>>()
+  for box in boxes {
+    Sizing { width, height } = box.sizing
+    (left, right) = (box.area.across.start - 1, box.area.across.end - 2)
+    (top, bottom) = (box.area.down.start - first_line, box.area.down.end - first_line - 1)
+    sheet.grow_to(bottom + 1, [])
     for y in top..=bottom {
+      sheet[y].grow_to(right + 1, ' ')
       for x in left..=right {
-        sheet[y][x] = stroke(y == top or y == bottom, x == left or x == right, is_fixed)
+        sheet[y][x] = stroke(
+          y == top or y == bottom,
+          x == left or x == right,
+          width.stretches,
+          height.stretches,
+        )
       }
     }
 
-    label = if is_fixed { "{Char(letter)} w=100 h=50" } else { "{Char(letter)} w>=20 h>=30" }
-    for y, word in label.words().list() {
+    for y, word in [box.name, "w{size_text(width)}", "h{size_text(height)}"] {
       for x, byte in word.bytes { sheet[top + 1 + y][left + 1 + x] = byte }
     }
   }
@@ -33,13 +61,15 @@ pub fn sketch(grid: Str) -> Text {
   sheet.map(line => line.utf8_lossy() + "\n").join("")
 }
 
-table stroke(is_top_or_bottom: Bool, is_side: Bool, is_fixed: Bool) -> u8 {
-  true  | true  | _     => '+'
-  true  | false | true  => '-'
-  true  | false | false => '~'
-  false | true  | true  => '|'
-  false | true  | false => ':'
-  false | false | _     => ' '
+fn size_text(extent: Extent) -> Text { "{if extent.stretches { ">=" } else { "=" }}{extent.least}" }
+
+table stroke(is_top_or_bottom: Bool, is_side: Bool, widens: Bool, lengthens: Bool) -> u8 {
+  true  | true  | _     | _     => '+'
+  true  | false | false | _     => '-'
+  true  | false | true  | _     => '~'
+  false | true  | _     | false => '|'
+  false | true  | _     | true  => ':'
+  false | false | _     | _     => ' '
 }
 
 pub fn sketched_boxes(grid: Str) -> List<DrawnBox> { drawing.parse(sketch(grid).lines(), 1) }

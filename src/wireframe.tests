@@ -1,3 +1,6 @@
+import random
+import ./random_pages { random_page }
+
 const box = "+~~~~~+\n|a h=1|\n+~~~~~+\n"
 
 fn refusal(source: Str) -> Text {
@@ -36,4 +39,10 @@ test "mistakes in the file's structure have their lines" {
   expect refusal("layout a 1\n{box}layout a 2\n{box}") == "5: there's already a layout named a"
   expect refusal("layout a 1\n{box}layout b 1\n{box}") == "5: layout a already starts at 1 px"
   expect refusal("optional x\nrequired x") == "2: x can't be both required and optional"
+}
+
+test "a file is read as just the layouts, boxes and sizes that were drawn" (seed: u64) {
+  var rng = random.new(seed)
+  drawn = random_page(edit rng)
+  expect parse(drawn.text) == drawn.source
 }

@@ -1,0 +1,100 @@
+// Makes drawings with boxes of every shape, nested to any depth, and whole wireframes of them.
+import random
+import ./drawing { DrawnBox, Extent, Sizing }
+import ./geometry { Axis, Rect, Span }
+import ./sketches
+import ./wireframe { Layout, Wireframe }
+
+// The characters that a box needs for its edges, its name and its sizes.
+table least_length(axis: Axis) -> Int {
+  :across => 8
+  :down   => 5
+}
+
+// Cuts the area into at most `count` boxes, which are listed as they're cut. Some are drawn short
+// of their room, which leaves gaps, blanks and ragged edges.
+pub fn random_areas(edit rng: random.Rng, area: Rect, count: Int) -> List<Rect> {
+  axes = Axis.all.filter(axis => area.span(axis).length() > 2 * least_length(axis))
+  if count == 1 or axes.is_empty() {
+    across = trimmed(edit rng, area.across, least_length(:across))
+    return [Rect { across, down: trimmed(edit rng, area.down, least_length(:down)) }]
+  }
+
+  axis = axes[rng.below(axes.size)]
+  (span, least) = (area.span(axis), least_length(axis))
+  cut = span.start + least + rng.below(span.length() - 2 * least)
+  first = area.with_span(axis, Span { ..span, end: cut })
+  second = area.with_span(axis, Span { ..span, start: cut + rng.below(2) })
+  in_first = 1 + rng.below(count - 1)
+  areas = random_areas(edit rng, first, in_first)
+  areas + random_areas(edit rng, second, count - areas.size)
+}
+
+fn trimmed(edit rng: random.Rng, span: Span, least: Int) -> Span {
+  if rng.below(3) > 0 { return span }
+  length = least + rng.below(span.length() - least + 1)
+  start = span.start + rng.below(span.length() - length + 1)
+  Span { start, end: start + length }
+}
+
+pub fn random_sizing(edit rng: random.Rng, widens: Bool) -> Sizing {
+  Sizing {
+    width: Extent { least: 1 + rng.below(300), stretches: widens },
+    height: Extent { least: 1 + rng.below(300), stretches: rng.below(2) == 0 },
+  }
+}
+
+pub data RandomPage { text: Text, source: Wireframe }
+
+// A file with up to four layouts that all fit their widths, and what it should be read as. The
+// layouts mostly have their boxes in the same order, and every box is optional.
+pub fn random_page(edit rng: random.Rng, has_fixed_widths: Bool = true) -> RandomPage {
+  var names: List<Text> = ["a", "b", "c", "d", "e", "f", "g"], widths = [3000, 4000, 5000, 6000]
+  rng.shuffle(edit names)
+  rng.shuffle(edit widths)
+  var text = "optional {names.join(" ")}\n", source = Wireframe {}
+  for name in names { source.declared[name] = :optional }
+  for width in widths[..1 + rng.below(4)] {
+    line = text.count("\n") + 1
+    var layout = Layout {
+      name: "at-{width}",
+      line,
+      width,
+      gap: rng.below(30),
+      margin: rng.below(30),
+    }
+
+    layout.boxes = random_boxes(edit rng, names, line + 1, has_fixed_widths)
+    text += "layout {layout.name} {width} gap={layout.gap} margin={layout.margin}\n"
+    text += sketches.draw(layout.boxes, line + 1)
+    source.layouts.push(layout)
+  }
+
+  source.layouts.sort_by(layout => layout.width)
+  RandomPage { text, source }
+}
+
+fn random_boxes(
+  edit rng: random.Rng,
+  all_names: [Text],
+  top: Int,
+  has_fixed_widths: Bool,
+) -> List<DrawnBox> {
+  sheet = Rect {
+    across: Span { start: 1, end: 10 + rng.below(60) },
+    down: Span { start: top, end: top + 15 + rng.below(25) },
+  }
+
+  areas = random_areas(edit rng, sheet, 2 + rng.below(all_names.size - 1))
+  var names = copy all_names
+  while names.size > areas.size { names.remove(rng.below(names.size)) }
+  if rng.below(3) == 0 { names.swap(rng.below(names.size), rng.below(names.size)) }
+
+  var boxes = List<DrawnBox>()
+  for at, area in areas {
+    widens = not has_fixed_widths or rng.below(2) == 0
+    boxes.push(DrawnBox { name: names[at], area, sizing: random_sizing(edit rng, widens) })
+  }
+
+  boxes.sorted_by(box => (box.area.down.start, box.area.across.start))
+}
