@@ -4,6 +4,7 @@ import ./division
 import ./drawing { DrawnBox, Extent, Sizing }
 import ./geometry { Rect, Span }
 import ./placement { PlacedBox }
+import ./random_pages { random_areas, random_sizing }
 
 const page_columns = 40
 const pages_per_seed = 50
@@ -92,6 +93,14 @@ test "two rows stay together exactly when the rule says so" (seed: u64) {
   }
 }
 
+fn expect_centred(centred: DrawnBox, boxes: [DrawnBox], spare: u16) {
+  screen = boxes_on_screen(boxes, spare)
+  placed = screen.first_where(box => box.drawn == centred) else panic("every box is placed")
+  (left, right) = (placed.area.across.start, screen_width(boxes, spare) - placed.area.across.end)
+  expect (left - right).abs() <= 1
+  expect has_own_lines([centred], screen)
+}
+
 test "a centred box that lines up with nothing is centred on any screen" (seed: u64, spare: u16) {
   var rng = random.new(seed)
   for _ in 0..pages_per_seed {
@@ -109,12 +118,44 @@ test "a centred box that lines up with nothing is centred on any screen" (seed: 
     if across.length() < 3 or lines_up(across, above) or lines_up(across, below) { continue }
 
     centred = random_box(edit rng, middle, across, rng.below(2) == 0)
-    boxes = above + [centred] + below
-    screen = boxes_on_screen(boxes, spare)
-    placed = screen.first_where(box => box.drawn == centred) else panic("every box is placed")
-    (left, right) = (placed.area.across.start, screen_width(boxes, spare) - placed.area.across.end)
-    expect (left - right).abs() <= 1
-    expect has_own_lines([centred], screen)
+    expect_centred(centred, above + [centred] + below, spare)
+  }
+}
+
+// Boxes of any height, in rows and columns that nest. There may be none.
+fn random_block(edit rng: random.Rng, across: Span, down: Span) -> List<DrawnBox> {
+  count = rng.below(8)
+  if count == 0 { return [] }
+  random_areas(edit rng, Rect { across, down }, count)
+    .map(area => box_at(edit rng, area, rng.below(2) == 0))
+}
+
+fn box_at(edit rng: random.Rng, area: Rect, widens: Bool) -> DrawnBox {
+  DrawnBox {
+    name: "box-{area.down.start}-{area.across.start}",
+    area,
+    sizing: random_sizing(edit rng, widens),
+  }
+}
+
+test "a centred box is centred between blocks of any shape" (seed: u64, spare: u16) {
+  var rng = random.new(seed)
+  for _ in 0..pages_per_seed {
+    sheet = Span { start: 0, end: 20 + rng.below(60) }
+    top = 5 + rng.below(25)
+    down = Span { start: top, end: top + 3 + rng.below(8) }
+    above = random_block(edit rng, sheet, Span { start: 0, end: top })
+    below =
+      random_block(edit rng, sheet, Span { start: down.end, end: down.end + 5 + rng.below(25) })
+    if above.is_empty() and below.is_empty() { continue }
+
+    page = ends_of(above + below)
+    blank = 3 + rng.below(page.length() / 2)
+    across = Span { start: page.start + blank, end: page.end - blank }
+    if across.length() < 3 or lines_up(across, above) or lines_up(across, below) { continue }
+
+    centred = box_at(edit rng, Rect { across, down }, rng.below(2) == 0)
+    expect_centred(centred, above + [centred] + below, spare)
   }
 }
 
