@@ -1,11 +1,20 @@
 # Notes
 
 ## Open questions
-- **Should rule 8 outrank the rule for sidebars in README.md?** Here it doesn't, since the owner asked
-  for that rule and no cleverer guess. They clash where the rule parts two stories that are drawn with
-  the same edges: one is in a centred row of several boxes that doesn't line up, or between them is a
-  row with no story running into it, or a centred box (which rule 7 keeps apart too). Drawing the
-  sidebar down beside both stories keeps their edges.
+- **Should rule 8 outrank README.md's way of dividing a page?** Here it doesn't, since the owner asked
+  for that plain rule, no cleverer guess and nothing else changed. So rule 8 is broken today in these
+  drawings, where two stories that are drawn with the same edges can differ on the screen:
+  - One is in a centred row of several boxes that doesn't line up, or between them is a row with no
+    story running into it, or a centred box (which rule 7 keeps apart too). Drawing the sidebar down
+    beside both stories keeps them in one column.
+  - A straight cut across the page runs between them, and between two boxes of the sidebar. Those
+    rows don't stay together, so the edges differ if the two boxes' widths do, or if a minimum holds
+    one of the stories, and otherwise by a pixel of rounding at times. Drawing a sidebar's box or a
+    story across that cut keeps the rows together.
+  - Each shares its row with other boxes, and a wider story in their column stops a cut from running
+    down beside them. Each row is then sized alone, so a minimum or a fixed neighbour moves an edge
+    in just that row. Cutting such rows into columns would mend it, but the stories in a row would
+    no longer start level on the screen.
 - **Which row lacks the sidebar, if each has a fixed column that the other lacks?** Here either may:
   the rows stay together if the rule allows it for one of those sidebars.
 

@@ -1,0 +1,177 @@
+// Draws several stories to a row and several boxes to a sidebar, to test that stories which are
+// drawn with the same edges have the same edges on the screen.
+import random
+import ./division
+import ./drawing { DrawnBox }
+import ./geometry { Rect, Span }
+import ./placement { PlacedBox }
+import ./random_pages { random_sizing }
+import ./sketches { sketched_boxes }
+
+const pages_per_seed = 30
+
+// Cuts a span into at most `count` pieces, with `gap` characters between them.
+fn random_pieces(edit rng: random.Rng, span: Span, count: Int, step: Int, gap: Int) -> List<Span> {
+  var ends = List.filled_by(
+    count - 1,
+    _ => span.start + step * (1 + rng.below((span.length() + gap) / step)) - gap,
+  )
+  ends = Set.of(ends + [span.end]).keys().sorted()
+  List.filled_by(ends.size, at => Span {
+    start: if at == 0 { span.start } else { ends[at - 1] + gap },
+    end: ends[at],
+  })
+}
+
+fn random_box(edit rng: random.Rng, across: Span, down: Span, widens: Bool) -> DrawnBox {
+  DrawnBox {
+    name: "box-{down.start}-{across.start}",
+    area: Rect { across, down },
+    sizing: random_sizing(edit rng, widens),
+  }
+}
+
+// Boxes of different heights, one under another.
+fn random_stack(edit rng: random.Rng, across: Span, down: Span, widens: Bool) -> List<DrawnBox> {
+  random_pieces(edit rng, down, 1 + rng.below(5), 3, 0)
+    .map(lines => random_box(edit rng, across, lines, widens))
+}
+
+// The stories are drawn here, with room for a sidebar on each side.
+const stories = Rect { across: Span { start: 10, end: 45 }, down: Span { start: 3, end: 27 } }
+
+// One sidebar or two, beside some of the stories' lines.
+fn random_sidebars(edit rng: random.Rng) -> List<DrawnBox> {
+  left = Span { start: rng.below(4), end: stories.across.start - 1 }
+  right = Span { start: stories.across.end + 1, end: stories.across.end + 7 + rng.below(4) }
+  sides: List<List<Span>> = [[left], [right], [left, right]]
+  sides[rng.below(3)].flat_map(side => {
+    choices = random_pieces(edit rng, stories.down, 3, 3, 0)
+    random_stack(edit rng, side, choices[rng.below(choices.size)], false)
+  })
+}
+
+// Whether a straight cut across the page runs between two boxes of one sidebar.
+fn cuts_a_sidebar(boxes: [DrawnBox]) -> Bool {
+  fixed = boxes.filter(box => not box.sizing.width.stretches)
+  fixed.any(upper => fixed.any(lower => {
+    cut = upper.area.down.end
+    lower.area.across == upper.area.across
+      and lower.area.down.start == cut
+      and not boxes.any(box => box.area.down.start < cut < box.area.down.end)
+  }))
+}
+
+// Puts a masthead above the boxes, and lays them out with pixels to spare.
+fn on_screen(boxes: [DrawnBox], spare: Int) -> List<PlacedBox> {
+  edges = boxes.flat_map(box => [box.area.across.start, box.area.across.end]).sorted()
+  masthead = DrawnBox {
+    ..boxes[0],
+    name: "masthead",
+    area: Rect {
+      across: Span { start: edges[0], end: edges[edges.size - 1] },
+      down: Span { start: 0, end: 3 },
+    },
+  }
+
+  root = division.divide([masthead] + boxes, 10)
+  placed = placement.place_page(root, 5, placement.least_width(root, 5) + spare)
+    else panic("the page fits")
+  placed.boxes
+}
+
+fn expect_same_edges(boxes: [DrawnBox], spare: Int) {
+  placed = on_screen(boxes, spare).filter(box => box.drawn.sizing.width.stretches)
+  for story in placed {
+    for other in placed {
+      if story.drawn.area.across == other.drawn.area.across {
+        expect story.area.across == other.area.across
+      }
+    }
+  }
+}
+
+fn random_columns(edit rng: random.Rng) -> List<DrawnBox> {
+  columns = random_pieces(edit rng, stories.across, 1 + rng.below(4), 4, 1)
+  columns.flat_map(column => random_stack(edit rng, column, stories.down, true))
+}
+
+test "columns of stories of any sizes keep their edges past sidebars of several boxes" (
+  seed: u64,
+  spare: u16,
+) {
+  var rng = random.new(seed)
+  for _ in 0..pages_per_seed {
+    boxes = random_columns(edit rng) + random_sidebars(edit rng)
+    if not cuts_a_sidebar(boxes) { expect_same_edges(boxes, spare) }
+  }
+}
+
+test "a cut through a sidebar moves no edge, if each column's boxes ask for one width" (
+  seed: u64,
+  spare: u16,
+) {
+  var rng = random.new(seed)
+  for _ in 0..pages_per_seed {
+    var boxes = random_columns(edit rng) + random_sidebars(edit rng), widths = Map<Int, Size>()
+    for edit box in boxes {
+      box.sizing.width.least = widths.get_or_insert(box.area.across.start, box.sizing.width.least)
+    }
+
+    expect_same_edges(boxes, spare)
+  }
+}
+
+test "rows of one to three stories keep their edges, while no minimum holds a story" (
+  seed: u64,
+  spare: u16,
+) {
+  var rng = random.new(seed)
+  for _ in 0..pages_per_seed {
+    var boxes = List<DrawnBox>()
+    for lines in random_pieces(edit rng, stories.down, 6, 3, 0) {
+      for across in random_pieces(edit rng, stories.across, 1 + rng.below(3), 9, 1) {
+        boxes.push(random_box(edit rng, across, lines, true))
+      }
+    }
+
+    for edit box in boxes { box.sizing.width.least = 1 }
+    boxes.append(random_sidebars(edit rng))
+
+    // With 100 pixels to spare, the narrowest story's share is over its minimum.
+    if not cuts_a_sidebar(boxes) { expect_same_edges(boxes, 100 + spare) }
+  }
+}
+
+// The tests above leave out the drawings below, where README.md's way of dividing a page goes
+// against rule 8. That's the first open question in NOTES.md, and these show what happens today.
+
+// The left and right edges of stories a and c. `widths` replaces the sketch's widths or minimums.
+fn edges_of(grid: Str, width: Int, widths: [(Str, Size)] = []) -> List<(Int, Int)> {
+  var boxes = sketched_boxes(grid)
+  for edit box in boxes {
+    if widths.first_where(((name, _)) => name == box.name) is some((_, least)) {
+      box.sizing.width.least = least
+    }
+  }
+
+  placed = placement.place_page(division.divide(boxes, 10), 0, width) else panic("the page fits")
+  placed.boxes
+    .filter(box => box.drawn.name is "a" | "c")
+    .map(box => (box.area.across.start, box.area.across.end))
+}
+
+test "a cut between sidebar boxes of different widths parts the stories' edges" {
+  expect edges_of("aS/cT/d.", 900, [("T", 200)]) == [(0, 790), (0, 690)]
+  expect edges_of("aS/aT/cT/d.", 900, [("T", 200)]) == [(0, 690), (0, 690)]
+}
+
+test "a cut through a sidebar can leave the stories' edges a pixel apart" {
+  expect edges_of("xabbS/yczzT/yfff.", 902) == [(200, 391), (200, 390)]
+}
+
+test "a minimum or a fixed neighbour moves a story's edge in its own row alone" {
+  expect edges_of("abS/cdS/ee.", 900, [("a", 500)]) == [(0, 500), (0, 390)]
+  expect edges_of("aBS/cdS/ee.", 900) == [(0, 680), (0, 390)]
+  expect edges_of("abS/cd.", 900, [("a", 500)]) == [(0, 500), (0, 500)]
+}
