@@ -91,7 +91,6 @@ fn bands_of(boxes: [DrawnBox], axis: Axis) -> List<Band> {
   var bands = List<Band>()
   for at, box in sorted {
     invariant boxes_of(bands) == sorted[..at]
-    invariant are_cut(bands, axis)
     invariant if bands.last() is some(band) {
       is_cut(boxes_of(bands[..bands.size - 1]), sorted[at..], axis)
         and every done in band.boxes { done.area.span(axis).end <= band.span.end }
@@ -120,7 +119,6 @@ fn join_beside_sidebars(take rows: List<Band>, width: Span) -> List<Band> {
   var joined = List<Band>()
   for at, row in take rows {
     invariant boxes_of(joined) == boxes_of((old rows)[..at])
-    invariant are_cut(joined, :down)
 
     var lower = row
     while joined.last() is some(upper) and stay_together(upper, lower, width) {

@@ -26,9 +26,7 @@ pub fn parse(lines: [Str], first_line: Int) -> List<DrawnBox> {
 
   boxes = outline.trace(lines, first_line).map(traced => parse_box(traced))
   var names = Set<Text>()
-  for at, box in boxes {
-    invariant has_distinct_names(boxes[..at]) and boxes[..at].all(done => names.has(done.name))
-
+  for box in boxes {
     if not names.add(box.name) {
       fail Mistake { line: box.area.down.start, message: "{box.name} is drawn twice in one layout" }
     }

@@ -47,7 +47,6 @@ pub fn find(boxes: [MatchedBox]) -> List<Int>? {
   // For each box, the number of unread boxes that have to come before it.
   var blockers = boxes.map(box => Int(unread.count(other => must_precede(boxes[other], box))))
   while not unread.is_empty() {
-    invariant order.all(box => 0 <= box < boxes.size) and unread.all(box => 0 <= box < boxes.size)
     invariant every i in 0..unread.size {
       every j in 0..i { unread[j] < unread[i] }
     }

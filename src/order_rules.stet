@@ -73,12 +73,9 @@ pub proof fn no_order_of_names(
 
   if not is_order_for(names, layouts) { return }
   found = names.map(name => matched.find_where(box => box.name == name) else 0)
-  prove every at, name in names {
-    0 <= found[at] < matched.size and matched[found[at]].name == name
-  }
 
-  prove every box in 0..matched.size { found.has(box) }
-  prove found.all_distinct(box => box)
+  // The names stand for all the matched boxes, once each.
+  prove found.all_distinct(box => box) and every box in 0..matched.size { found.has(box) }
   pigeonhole_in_range(found, box => box, 0, matched.size)
   pigeonhole(range_list(0, matched.size), box => box, found)
   prove every i in 0..found.size {
@@ -87,7 +84,7 @@ pub proof fn no_order_of_names(
     demand_is_met(matched[found[i]], matched[found[j]], layouts, names, i, j)
   }
 
-  prove is_reading_order(matched, found)
+  prove is_reading_order(matched, found)  // But the search has shown that there's none.
 }
 
 proof fn demand_is_met(
