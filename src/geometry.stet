@@ -45,7 +45,14 @@ pub spec fn Rect.covers(self, inner: Rect) -> Bool {
   @across.covers(inner.across) and @down.covers(inner.down)
 }
 
-pub fn Span.overlaps(self, other: Span) -> Bool { @start < other.end and other.start < @end }
+pub fn Span.overlaps(self, other: Span) -> Bool {
+  // Other claims call this, and would say little if it were wrong.
+  claim if @start < @end and other.start < other.end {
+    result == (max(@start, other.start) < min(@end, other.end))
+  }
+
+  @start < other.end and other.start < @end
+}
 
 pub fn Rect.overlaps(self, other: Rect) -> Bool {
   @across.overlaps(other.across) and @down.overlaps(other.down)
