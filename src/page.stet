@@ -13,6 +13,7 @@ import ./wireframe { Layout, Wireframe }
 import ./words { Pixels }
 
 pub type Version { pub readonly layout: Layout, pub readonly root: Node }
+  // The tree has each drawn box once, in the order that they're drawn, and the layout's gaps.
   claim is_permutation(boxes_in(@root), @layout.boxes)
   claim has_distinct_names(@layout.boxes) and division.is_in_drawn_order(boxes_in(@root))
   claim is_spaced(@root, @layout.gap)
@@ -215,6 +216,7 @@ spec fn Page.is_for(self, version: Version, width: Int) -> Bool {
   }
 }
 
+// Each drawn box is there once, at its size and inside the margins, and each row adds up.
 spec fn Screen.shows(self, version: Version, width: Int) -> Bool {
   (layout, root) = (version.layout, version.root)
   margin = layout.margin
