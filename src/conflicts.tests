@@ -26,6 +26,12 @@ test "a box that jumps over others is one conflict" {
   expect conflicts_in(["a/b/c/d", "dabc"]) == ["0:a/d 1:da b c"]
 }
 
+test "a box that's only drawn between the boxes at fault isn't named" {
+  expect conflicts_in(["a/x/b", "b/a"]) == ["0:a/b 1:b/a"]
+  expect conflicts_in(["a/x/b", "axb", "ba"]) == ["0:a/b 2:ba"]
+  expect conflicts_in(["a/x/b", "bc", "ca"]) == ["0:a/b 1:bc 2:ca"]
+}
+
 test "a circle with a smaller one inside it is cut down" {
   expect conflicts_in(["ab", "bc", "cb", "ca"]) == ["1:bc 2:cb a"]
 }
