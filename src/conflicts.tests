@@ -1,3 +1,4 @@
+import random
 import ./sketches { random_grid, ranked_boxes }
 
 fn conflicts_in(grids: [Str]) -> List<Text> {
@@ -61,4 +62,37 @@ test "the boxes named can't be ordered, and each is needed for that" (seeds: [u6
   }
 
   expect can_be_ordered(boxes.filter(box => not named.has(box.name)))
+}
+
+// The boxes of every group that can't be ordered, but could be without any one of them.
+fn responsible_names(boxes: [MatchedBox]) -> List<Text> {
+  var groups: List<List<MatchedBox>> = [[]]
+  for box in boxes { groups = groups + groups.map(group => group + [box]) }
+
+  least = groups.filter(group => {
+    not can_be_ordered(group)
+      and group.all(spared => can_be_ordered(group.filter(box => box.name != spared.name)))
+  })
+
+  Set.of(least.flat_map(group => group.map(box => box.name))).keys()
+}
+
+// A few of the boxes. Layouts that share few boxes make long circles, and fixed boxes make
+// sidebars.
+fn random_layout(edit rng: random.Rng) -> Text {
+  var letters = copy "abcdeFG".bytes
+  rng.shuffle(edit letters)
+  random_grid(u64(rng.below(1_000_000)), letters[..2 + rng.below(3)].utf8_lossy() + ".")
+}
+
+test "a box is named, once, exactly if some contradiction needs it" (seed: u64) {
+  var rng = random.new(seed)
+  for _ in 0..5 {
+    var grids = List<Text>()
+    for _ in 0..2 + rng.below(6) { grids.push(random_layout(edit rng)) }
+
+    boxes = matching.match_boxes(ranked_boxes(grids.map(grid => grid[..])))
+    named = find(boxes).flat_map(it => it.circle.map(link => link.first) + it.also_involved)
+    expect named.sorted() == responsible_names(boxes).sorted()
+  }
 }
