@@ -44,7 +44,8 @@
 - Where several reading orders would do, the next box is the highest free one in the narrowest
   drawing, and then the leftmost. A box that it lacks comes only when none of its own is free.
 - Contradictions that are linked through shared boxes are reported as one: a circle in which every
-  box is needed, and then the names of the others.
+  box is needed, and then the names of the boxes that other such circles need. A box that only lies
+  between those at fault isn't named.
 - Reading stops at the first mistake of syntax. Other mistakes are reported together, except that
   the order isn't checked until every drawing can be divided. After any error, nothing is written.
 - Names are letters and digits of any script, with `-` and `_`, and case matters. Rows are read from

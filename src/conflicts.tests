@@ -34,7 +34,11 @@ test "a box that's only drawn between the boxes at fault isn't named" {
 }
 
 test "a circle with a smaller one inside it is cut down" {
-  expect conflicts_in(["ab", "bc", "cb", "ca"]) == ["1:bc 2:cb a"]
+  expect conflicts_in(["ab", "bc", "cb", "ca"]) == ["1:bc 2:cb"]
+}
+
+test "a box is named for a long circle, though its shortest has a smaller one inside" {
+  expect conflicts_in(["ab", "bc", "cb", "ca", "ad", "de", "ef", "fa"]) == ["1:bc 2:cb a d e f"]
 }
 
 // Tries every way to arrange the boxes.

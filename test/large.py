@@ -2,16 +2,17 @@
 """Runs pages far larger than any homepage through the built program, and checks its JSON."""
 import json
 import os
+import re
 import subprocess
 
 COUNT = 2000
 
 
-def drawing(name, width, places):
-    """Draws box number n at places[n], which is (column, row, columns, rows) on a grid."""
+def drawing(name, width, places, numbers=range(COUNT)):
+    """Draws box numbers[n] at places[n], which is (column, row, columns, rows) on a grid."""
     sheet = [[" "] * 8 * max(x + w for x, _, w, _ in places)
              for _ in range(4 * max(y + h for _, y, _, h in places))]
-    for number, (x, y, w, h) in enumerate(places):
+    for number, (x, y, w, h) in zip(numbers, places):
         inner = 8 * w - 3
         labels = [f"b{number}", "h>=9"] + [""] * (4 * h - 4)
         edge = "+" + "~" * inner + "+"
@@ -59,3 +60,23 @@ backward = run(phone + drawing("backward", 1000, grid(1)[::-1]))
 assert (backward.returncode, backward.stdout) == (1, "")
 assert backward.stderr.splitlines()[0].endswith("the reading order of b0, b1")
 assert len(backward.stderr.splitlines()) == 4
+
+
+def stack(name, width, numbers):
+    return drawing(name, width, grid(1)[:len(numbers)], numbers)
+
+
+def blamed(layouts):
+    result = run("optional " + " ".join(f"b{n}" for n in range(COUNT)) + "\n" + layouts)
+    assert (result.returncode, result.stdout) == (1, "")
+    return set(re.findall(r"\bb\d+", result.stderr))
+
+
+# All the other boxes lie between the two at fault.
+assert blamed(phone + stack("swapped", 1000, [COUNT - 1, 0])) == {"b0", f"b{COUNT - 1}"}
+
+# 40 layouts make a ring with two boxes at each step, and so 2 ** 40 circles. They all run through
+# b200 and b201, which contradict each other by themselves.
+steps = [[200], [201]] + [[2 * n, 2 * n + 1] for n in range(40)] + [[200]]
+ring = [stack(f"step-{n}", 1000 + n, steps[n] + steps[n + 1]) for n in range(len(steps) - 1)]
+assert blamed("".join(ring) + stack("back", 2000, [201, 200])) == {"b200", "b201"}
