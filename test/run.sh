@@ -27,6 +27,16 @@ END
 expect_exit 0 page.wire --width 375
 expect_text out 'row at 0,0: lead 267 + gap 8 + live 100 = 375'
 
+code=0
+"$PROGRAM" page.wire >&- 2> err || code=$?
+echo "exit $code" >> err
+expect_text err 'the output is incomplete'
+expect_text err 'exit 3'
+
+# This writes megabytes, which is more than a pipe holds.
+{ "$PROGRAM" page.wire $(seq -f '-w%g' 400 20000) || echo "exit $?" > err; } | true
+expect_text err 'exit 141'
+
 echo 'required masthead' >> page.wire
 expect_exit 1 page.wire
 expect_text err 'page.wire:1: layout phone is missing the required box masthead'
