@@ -2,8 +2,8 @@
 
 ## Open questions
 - **Should rule 8 outrank README.md's way of dividing a page?** Here it doesn't, since the owner asked
-  for that plain rule, no cleverer guess and nothing else changed. So rule 8 is broken today in these
-  drawings, where two stories that are drawn with the same edges can differ on the screen:
+  for that plain rule, no cleverer guess and nothing else changed. So rule 8 is broken today in at
+  least these drawings, where two stories that are drawn with the same edges can differ on the screen:
   - One is in a centred row of several boxes that doesn't line up, or between them is a row with no
     story running into it, or a centred box (which rule 7 keeps apart too). Drawing the sidebar down
     beside both stories keeps them in one column.
@@ -11,10 +11,15 @@
     rows don't stay together, so the edges differ if the two boxes' widths do, or if a minimum holds
     one of the stories, and otherwise by a pixel of rounding at times. Drawing a sidebar's box or a
     story across that cut keeps the rows together.
-  - Each shares its row with other boxes, and a wider story in their column stops a cut from running
-    down beside them. Each row is then sized alone, so a minimum or a fixed neighbour moves an edge
-    in just that row. Cutting such rows into columns would mend it, but the stories in a row would
-    no longer start level on the screen.
+  - Each shares its row with other boxes or blanks, and a wider story in their column stops a cut from
+    running down beside them. Each row is then sized alone, so a minimum or a fixed neighbour moves an
+    edge in just that row. Cutting such rows into columns would mend it, but the stories in a row
+    would no longer start level on the screen.
+  - One has a stretching box beside it, under the sidebar. That column is then no sidebar, so the row
+    is shared by drawn sizes. Giving that box the sidebar's fixed width keeps the edges.
+  - The upper one has nothing beside it, and has joined the column of a masthead that has a fixed
+    neighbour. It can't then join the sidebar below. The same drawing upside down keeps its edges,
+    since rows are taken from the top. Drawing the sidebar up beside both stories keeps them.
 - **Which row lacks the sidebar, if each has a fixed column that the other lacks?** Here either may:
   the rows stay together if the rule allows it for one of those sidebars.
 

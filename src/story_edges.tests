@@ -175,3 +175,19 @@ test "a minimum or a fixed neighbour moves a story's edge in its own row alone" 
   expect edges_of("aBS/cdS/ee.", 900) == [(0, 680), (0, 390)]
   expect edges_of("abS/cd.", 900, [("a", 500)]) == [(0, 500), (0, 500)]
 }
+
+test "a minimum moves the edge of a story that has only a blank beside it" {
+  expect edges_of("xxxB/aa../cc..", 900) == [(0, 523), (0, 523)]
+  expect edges_of("xxxB/aa../cc..", 900, [("a", 700)]) == [(0, 700), (0, 523)]
+}
+
+test "a stretching box below the end of a sidebar parts the stories' edges" {
+  expect edges_of("aS/b./cx", 900) == [(0, 790), (0, 445)]
+  expect edges_of("aS/b./cX", 900) == [(0, 790), (0, 790)]
+}
+
+test "a story that has joined a masthead's column can't also join the sidebar below" {
+  expect edges_of("mmmS/aa../ccTT", 900) == [(0, 523), (0, 790)]
+  expect edges_of("ccTT/aa../mmmS", 900) == [(0, 790), (0, 790)]
+  expect edges_of("mmmS/aaTT/ccTT", 900) == [(0, 790), (0, 790)]
+}
