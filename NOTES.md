@@ -22,6 +22,12 @@
     since rows are taken from the top. Drawing the sidebar up beside both stories keeps them.
 - **Which row lacks the sidebar, if each has a fixed column that the other lacks?** Here either may:
   the rows stay together if the rule allows it for one of those sidebars.
+- **Should any sidebar be free to come after the stories?** Here one on the left isn't, and nor is one
+  whose boxes end level with the stories, since that's a grid and is read by rows. A phone that puts
+  either after the stories is a contradiction. Freeing them would let some swapped stories pass too.
+- **Should a comment take up a line of the drawing?** Here a line with a comment or a declaration is
+  an empty line. So a comment with an empty line on each side makes a blank, which can push a story
+  down to the foot of a taller sidebar. The alternative is to close the drawing up over such lines.
 
 ## Rules that must always hold
 1. Boxes never overlap, and never leave the screen.
@@ -38,6 +44,8 @@
 
 ## Other rules
 - A drawing that straight cuts can't divide, such as a pinwheel, is an error that names its boxes.
+  Only the first such place in each layout is reported.
+- An edge stretches if any of its characters is `~` or `:`, and the opposite edge has to agree.
 - A row or column stretches if any box in it does. A fixed box with room to spare sits at its top left.
 - If nothing in a row stretches, its spare pixels are a blank at its right end.
 - A box that's drawn across the whole of its column isn't listed as a row of its own.

@@ -19,6 +19,13 @@ test "a sidebar can come after the story beside it, or later, but not before" {
   expect order_of(["a/s/b/t/c", desktop]) is none
 }
 
+// This is an open question in NOTES.md.
+test "a sidebar can't come last if it's on the left, or level with the stories" {
+  expect order_of(["a/c/S", "aS/c."]) == "acS"
+  expect order_of(["a/c/S", "Sa/.c"]) is none
+  expect order_of(["a/c/S/T", "aS/cT"]) is none
+}
+
 test "a choice follows the narrowest drawing, unless a wider one decides it" {
   expect order_of(["as/at/bt"]) == "asbt"
   expect order_of(["as/at/bt", "abst"]) == "abst"
