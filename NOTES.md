@@ -22,9 +22,10 @@
     since rows are taken from the top. Drawing the sidebar up beside both stories keeps them.
 - **Which row lacks the sidebar, if each has a fixed column that the other lacks?** Here either may:
   the rows stay together if the rule allows it for one of those sidebars.
-- **Should any sidebar be free to come after the stories?** Here one on the left isn't, and nor is one
-  whose boxes end level with the stories, since that's a grid and is read by rows. A phone that puts
-  either after the stories is a contradiction. Freeing them would let some swapped stories pass too.
+- **Should any sidebar be free to come after the stories?** Here one on the left isn't, and nor is
+  one whose boxes end level with the stories, since that's a grid and is read by rows. A phone that
+  puts either after the stories is a contradiction. The alternative is to let a column of fixed
+  boxes be read late wherever it's drawn.
 - **Should a comment take up a line of the drawing?** Here a line with a comment or a declaration is
   an empty line. So a comment with an empty line on each side makes a blank, which can push a story
   down to the foot of a taller sidebar. The alternative is to close the drawing up over such lines.
