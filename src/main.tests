@@ -491,3 +491,200 @@ test "an advert that's centred among the stories stays in their column" with sce
     """
   expect_report(source, "--width 1200", expected)
 }
+
+test "a comment between two empty lines makes no blank" with scenarios {
+  source = """
+    layout desktop 1024 gap=16 margin=24
+    +~~~~~~~~~~~~~~~~~~~~+ +------------------+
+    | lead h=300         | | rail w=300 h=900 |
+    +~~~~~~~~~~~~~~~~~~~~+ +------------------+
+
+    # Swap this at noon.
+
+    +~~~~~~~~~~~~~~~~~~~~+
+    | second h=200       |
+    +~~~~~~~~~~~~~~~~~~~~+
+    """
+  expected = """
+    reading order
+      1. lead
+      2. rail
+      3. second
+
+    layout desktop 1024 gap=16 margin=24
+      row w>=317 h=900
+        column w>=1 h=516
+          box lead w>=1 h=300
+          box second w>=1 h=200
+        column w=300 h=900
+          box rail w=300 h=900
+
+    screen 1280 x 948 (desktop)
+      box       x    y  width  height
+      lead     24   24    916     300
+      rail    956   24    300     900
+      second   24  340    916     200
+      row at 24,24: group 916 + gap 16 + group 300 = 1232
+
+    """
+  expect_report(source, "--width 1280", expected)
+}
+
+test "a declaration between two empty lines makes no blank" with scenarios {
+  source = """
+    layout desktop 1024 gap=16 margin=24
+    +~~~~~~~~~~~~~~~~~~~~+ +------------------+
+    | lead h=300         | | rail w=300 h=900 |
+    +~~~~~~~~~~~~~~~~~~~~+ +------------------+
+
+    optional second
+
+    +~~~~~~~~~~~~~~~~~~~~+
+    | second h=200       |
+    +~~~~~~~~~~~~~~~~~~~~+
+    """
+  expected = """
+    reading order
+      1. lead
+      2. rail
+      3. second
+
+    layout desktop 1024 gap=16 margin=24
+      row w>=317 h=900
+        column w>=1 h=516
+          box lead w>=1 h=300
+          box second w>=1 h=200
+        column w=300 h=900
+          box rail w=300 h=900
+
+    screen 1440 x 948 (desktop)
+      box        x    y  width  height
+      lead      24   24   1076     300
+      rail    1116   24    300     900
+      second    24  340   1076     200
+      row at 24,24: group 1076 + gap 16 + group 300 = 1392
+
+    """
+  expect_report(source, "--width 1440", expected)
+}
+
+test "a comment can cross a box, and adds nothing to its drawn height" with scenarios {
+  source = """
+    layout desktop 1024 gap=16 margin=24
+    +~~~~~~~~~~~~~~~~~~~~+ +------------------+
+    : lead h>=100        : | rail w=300 h=900 |
+    # : w>=990           : |                  |
+    +~~~~~~~~~~~~~~~~~~~~+ |                  |
+        # The second story starts here.
+    +~~~~~~~~~~~~~~~~~~~~+ |                  |
+    : second h>=100      : |                  |
+    +~~~~~~~~~~~~~~~~~~~~+ +------------------+
+    """
+  expected = """
+    reading order
+      1. lead
+      2. second
+      3. rail
+
+    layout desktop 1024 gap=16 margin=24
+      row w>=317 h>=900
+        column w>=1 h>=216
+          box lead w>=1 h>=100 share=3
+          box second w>=1 h>=100 share=3
+        box rail w=300 h=900
+
+    screen 1280 x 948 (desktop)
+      box       x    y  width  height
+      lead     24   24    916     442
+      second   24  482    916     442
+      rail    956   24    300     900
+      row at 24,24: group 916 + gap 16 + rail 300 = 1232
+
+    """
+  expect_report(source, "--width 1280", expected)
+}
+
+test "three empty lines make a blank, though a comment is among them" with scenarios {
+  source = """
+    layout desktop 1024 gap=16 margin=24
+    +~~~~~~~~~~~~~~~~~~~~+ +------------------+
+    | lead h=300         | | rail w=300 h=900 |
+    +~~~~~~~~~~~~~~~~~~~~+ +------------------+
+
+
+    # Keep this at the foot of the rail.
+
+    +~~~~~~~~~~~~~~~~~~~~+
+    | second h=200       |
+    +~~~~~~~~~~~~~~~~~~~~+
+    """
+  expected = """
+    reading order
+      1. lead
+      2. rail
+      3. second
+
+    layout desktop 1024 gap=16 margin=24
+      row w>=317 h=900
+        column w>=1 h=516
+          box lead w>=1 h=300
+          blank
+          box second w>=1 h=200
+        column w=300 h=900
+          box rail w=300 h=900
+
+    screen 1280 x 948 (desktop)
+      box       x    y  width  height
+      lead     24   24    916     300
+      rail    956   24    300     900
+      second   24  724    916     200
+      row at 24,24: group 916 + gap 16 + group 300 = 1232
+
+    """
+  expect_report(source, "--width 1280", expected)
+}
+
+test "a contradiction's line numbers count comments and declarations" with scenarios {
+  source = """
+    layout phone 320
+    # Weather goes first
+    # during a storm.
+    +~~~~~~~~~~~~~~+
+    | weather h=64 |
+    +~~~~~~~~~~~~~~+
+    +~~~~~~~~~~~~~~+
+    | lead h=240   |
+    +~~~~~~~~~~~~~~+
+    layout desktop 900
+    # As on any day.
+    required lead
+    +~~~~~~~~~~~~+ +~~~~~~~~~~~~~~+
+    | lead h=400 | | weather h=80 |
+    +~~~~~~~~~~~~+ +~~~~~~~~~~~~~~+
+    """
+  expected = """
+    stdin:4: the layouts contradict each other on the reading order of weather, lead
+      phone has weather above lead (line 4)
+      desktop has lead left of weather (line 13)
+
+    """
+  with_tool(() => {
+    expect run_command("-", input: source) == CommandResult { exit_code: 1, stderr: expected }
+  })
+}
+
+test "a mistake below a comment in a box has its line in the file" with scenarios {
+  source = """
+    layout phone 320
+    # The top story
+    +~~~~~~~~~~~~+
+    | lead       |
+    # | h=200      |
+    | h=tall     |
+    +~~~~~~~~~~~~+
+    """
+  expected = "stdin:6: 'tall' isn't a number of pixels from 1 to 1,000,000,000\n"
+  with_tool(() => {
+    expect run_command("-", input: source) == CommandResult { exit_code: 1, stderr: expected }
+  })
+}
