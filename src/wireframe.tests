@@ -21,6 +21,12 @@ test "declarations and comments can go anywhere" {
   expect parsed.declared.values() == [:optional, :optional, :required]
 }
 
+test "a declaration in the middle of a box takes no room, and still declares its names" {
+  parsed = parse("layout phone 320\n+~~~~~+\noptional x\n|a h=1|\n  required z\n+~~~~~+")
+  expect parsed == parse("layout phone 320\n{box}optional x\nrequired z")
+  expect parsed.declared.keys() == ["x", "z"]
+}
+
 test "a file from Windows reads the same" {
   source = "layout phone 320\n{box}"
   expect parse("\u{feff}" + source.replace("\n", "\r\n")) == parse(source)
@@ -39,6 +45,13 @@ test "mistakes in the file's structure have their lines" {
   expect refusal("layout a 1\n{box}layout a 2\n{box}") == "5: there's already a layout named a"
   expect refusal("layout a 1\n{box}layout b 1\n{box}") == "5: layout a already starts at 1 px"
   expect refusal("optional x\nrequired x") == "2: x can't be both required and optional"
+}
+
+test "a box that's left open is broken at the drawing's next line, or just below its last" {
+  open = "layout a 1\n+~~~~~+\n|a h=1|\n# +~~~~~+\n"
+  broken = "at column 1, a box's edge is broken: expected '|', ':' or '+'"
+  expect refusal("{open}\n{box}") == "5: {broken}"
+  expect refusal(each(open, "{open}layout b 2\n{box}")) == "4: {broken}"
 }
 
 test "a file is read as just the layouts, boxes and sizes that were drawn" (seed: u64) {

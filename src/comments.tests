@@ -1,0 +1,96 @@
+// Writes notes all over random files, both sound and damaged, to test that a note changes nothing
+// but the line numbers in messages.
+import random
+import ./mistake { Mistake }
+import ./page
+import ./random_pages { random_page }
+import ./text_report
+import ./wireframe
+
+const pages_per_seed = 5
+
+const comments: List<Text> = ["#", "# Swap at noon.", "#| h=9 |", "# +--+ # 天気", "# layout x 1"]
+
+// These ask nothing of any layout.
+const declarations: List<Text> = ["optional unused", "optional unused # for now", "required"]
+
+fn one_of(edit rng: random.Rng, choices: [Text]) -> Text { choices[rng.below(choices.size)] }
+
+fn random_space(edit rng: random.Rng) -> Text { " ".repeat(rng.below(4)) }
+
+// The lines of a file, which may have lost a line or its end, or have a mistyped character.
+fn random_lines(edit rng: random.Rng) -> List<Text> {
+  var lines = random_page(edit rng).text.lines().map(line => "{line}")
+  at = 2 + rng.below(lines.size - 2)  // This is below the first heading.
+  match rng.below(6) {
+    0 => _ = lines.remove(at)
+    1 => lines.truncate(at)
+    2 => lines[at] = lines[at].replace_first("=", one_of(edit rng, ["", "=x", ">="]))
+    3 => lines[at] = lines[at].replace_first(one_of(edit rng, ["+", "-", "|", ":", " "]), "~")
+    else => {}
+  }
+
+  lines
+}
+
+type Outcome = report(Text) | refused(List<Mistake>)
+
+fn outcome_of(lines: [Text]) -> Outcome {
+  source = lines.map(line => line + "\n").join("")
+  compiled = page.compile(wireframe.parse(source)) catch e {
+    return match e {
+      Mistake(found) => :refused([found])
+      page.Rejected(rejected) => :refused(rejected.mistakes)
+    }
+  }
+
+  screens = compiled.versions.map(version => compiled.screen(version.layout.width))
+  :report(text_report.write(compiled, screens))
+}
+
+// The same mistake, once each of the file's `lines` has moved to its entry in `numbers`.
+fn renumbered(mistake: Mistake, lines: [Text], numbers: [Int]) -> Mistake {
+  parts = mistake.message.lines().map(part => {
+    (before, some(rest)) = part.cut_text("(line ") else return "{part}"
+    number = rest.trim_suffix(")").to_int() else panic("a link ends with its line")
+    "{before}(line {numbers[number - 1]})"
+  })
+
+  // An edge that runs off the end of a drawing is broken just below the drawing's last line.
+  at = mistake.line - 1
+  runs_off = mistake.message.contains("edge is broken")
+    and (at == lines.size or lines[at].starts_with("layout"))
+  Mistake {
+    line: if runs_off { numbers[at - 1] + 1 } else { numbers[at] },
+    message: parts.join("\n"),
+  }
+}
+
+// Usually none, but at times enough to be taken for a blank.
+fn random_notes(edit rng: random.Rng) -> List<Text> {
+  count = if rng.below(4) == 0 { 1 + rng.below(4) } else { 0 }
+  List.filled_by(count, _ => random_space(edit rng) + one_of(edit rng, comments + declarations))
+}
+
+test "comments and idle declarations change nothing but a message's line numbers" (seed: u64) {
+  var rng = random.new(seed)
+  for _ in 0..pages_per_seed {
+    plain = random_lines(edit rng)
+    var noted = random_notes(edit rng), numbers = List<Int>()
+    for line in plain {
+      // With a comment on it, an empty line would no longer be one.
+      has_comment = not line.is_empty() and rng.below(4) == 0
+      comment = if has_comment { one_of(edit rng, comments) } else { "" }
+      noted.push(line + random_space(edit rng) + comment)
+      numbers.push(noted.size)
+      noted.append(random_notes(edit rng))
+    }
+
+    var expected = outcome_of(plain)
+    if edit expected is :refused(mistakes) {
+      mistakes = mistakes.map(mistake => renumbered(mistake, plain, numbers))
+    }
+
+    expect outcome_of(noted) == expected
+  }
+}
