@@ -26,9 +26,6 @@
   one whose boxes end level with the stories, since that's a grid and is read by rows. A phone that
   puts either after the stories is a contradiction. The alternative is to let a column of fixed
   boxes be read late wherever it's drawn.
-- **Should a comment take up a line of the drawing?** Here a line with a comment or a declaration is
-  an empty line. So a comment with an empty line on each side makes a blank, which can push a story
-  down to the foot of a taller sidebar. The alternative is to close the drawing up over such lines.
 
 ## Rules that must always hold
 1. Boxes never overlap, and never leave the screen.
@@ -42,6 +39,9 @@
    drew above it, and above everything that I drew below it.
 8. Stretching stories that I draw one under another with the same edges, and that run on past the end
    of a fixed sidebar, have the same edges on the screen. But see the first open question.
+9. Adding or removing a comment, or a whole line that holds only a comment, never changes the reading
+   order, a layout or a rectangle, or whether my file is accepted.
+10. A line number in a message is the line that my editor shows for the thing that it's about.
 
 ## Other rules
 - A drawing that straight cuts can't divide, such as a pinwheel, is an error that names its boxes.
@@ -62,6 +62,8 @@
   between those at fault isn't named.
 - Reading stops at the first mistake of syntax. Other mistakes are reported together, except that
   the order isn't checked until every drawing can be divided. After any error, nothing is written.
+- A message about a whole box gives the line of its top edge. An edge that runs off the end of a
+  drawing is reported on the line just below the drawing's last, whatever is there.
 - Names are letters and digits of any script, with `-` and `_`, and case matters. Rows are read from
   the left in every script. Wide characters take two columns, and a drawing can't have tabs.
 - A number of pixels is a whole number up to 1,000,000,000, and only a gap or a margin can be 0.

@@ -50,7 +50,8 @@ spec fn Demand.is_about(self, first: MatchedBox, second: MatchedBox) -> Bool {
     and first.spots.get(@layout) is some(some(a))
     and second.spots.get(@layout) is some(some(b))
     and a.rank < b.rank
-    and a.lines.start < b.lines.end
+    and a.down.start < b.down.end
+    and @line == a.line
 }
 
 // The shortest circle through one box may have a smaller circle among its other boxes, and would
@@ -119,9 +120,9 @@ fn demand(first: MatchedBox, second: MatchedBox) -> Demand {
     (first.spots[layout], second.spots[layout]) else panic("a layout has the boxes that it orders")
   Demand {
     layout,
-    line: a.lines.start,
+    line: a.line,
     first: first.name,
     second: second.name,
-    is_above: a.lines.end <= b.lines.start,
+    is_above: a.down.end <= b.down.start,
   }
 }

@@ -1,4 +1,4 @@
-import ./sketches { sketched_boxes }
+import ./sketches { numbered, sketched_boxes }
 
 // Writes a blank as _, and leaves out the gaps.
 fn shorthand(node: Node) -> Text {
@@ -80,7 +80,7 @@ test "a row in which nothing stretches ends with a blank" { expect divided("AB")
 test "a blank needs three empty columns" {
   spaces = " ".repeat(each(0..=3))
   lines = ["+~~~~~+{spaces}+~~~~~+", "|a h=1|{spaces}|b h=1|", "+~~~~~+{spaces}+~~~~~+"]
-  expect shorthand(divide(drawing.parse(lines.join("\n").lines(), 1), 0))
+  expect shorthand(divide(drawing.parse(numbered(lines.join("\n").lines())), 0))
     == if spaces.size == 3 { "row(a _ b)" } else { "row(a b)" }
 }
 

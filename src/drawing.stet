@@ -1,7 +1,7 @@
 // Reads a drawing as named boxes with sizes.
 import ./geometry { Axis, Rect }
 import ./mistake { Mistake }
-import ./outline { Outline }
+import ./outline { Line, Outline }
 import ./words
 
 // A width or a height. If it doesn't stretch, it's exactly `least` pixels.
@@ -16,19 +16,24 @@ pub fn Sizing.extent(self, axis: Axis) -> Extent {
   }
 }
 
-pub data DrawnBox { name: Text, area: Rect, sizing: Sizing }
+pub data DrawnBox {
+  name: Text,
+  line: Int,   // where its top edge is in the file, for messages
+  area: Rect,  // where it is in its drawing
+  sizing: Sizing,
+}
 
 pub spec fn has_distinct_names(boxes: [DrawnBox]) -> Bool { boxes.all_distinct(box => box.name) }
 
 // Returns the boxes by their top left corners, line by line.
-pub fn parse(lines: [Str], first_line: Int) -> List<DrawnBox> {
+pub fn parse(lines: [Line]) -> List<DrawnBox> {
   claim if succeeds { has_distinct_names(result) }
 
-  boxes = outline.trace(lines, first_line).map(traced => parse_box(traced))
+  boxes = outline.trace(lines).map(traced => parse_box(traced, lines))
   var names = Set<Text>()
   for box in boxes {
     if not names.add(box.name) {
-      fail Mistake { line: box.area.down.start, message: "{box.name} is drawn twice in one layout" }
+      fail Mistake { line: box.line, message: "{box.name} is drawn twice in one layout" }
     }
   }
 
@@ -38,11 +43,12 @@ pub fn parse(lines: [Str], first_line: Int) -> List<DrawnBox> {
 // What's written in a box.
 data Label { name: Text? = none, width: Extent? = none, height: Extent? = none }
 
-fn parse_box(traced: Outline) -> DrawnBox {
-  line = traced.area.down.start
+fn parse_box(traced: Outline, lines: [Line]) -> DrawnBox {
+  top = traced.area.down.start - 1
+  line = lines[top].number
   var label = Label {}
   for index, text in traced.inside {
-    for word in text.words() { label.add(word, line + 1 + index) }
+    for word in text.words() { label.add(word, lines[top + 1 + index].number) }
   }
 
   name = label.name
@@ -57,7 +63,7 @@ fn parse_box(traced: Outline) -> DrawnBox {
   }
 
   if label.height is some(height) and height.stretches == traced.stretches_down {
-    return DrawnBox { name, area: traced.area, sizing: Sizing { width, height } }
+    return DrawnBox { name, line, area: traced.area, sizing: Sizing { width, height } }
   }
 
   fail Mistake { line, message: "{name} needs '|' sides and h=N, or ':' sides and h>=N" }

@@ -1,8 +1,10 @@
+import ./sketches { numbered }
+
 // Parses a drawing of one box.
 fn box(label: Str, edge: Str, side: Str) -> DrawnBox {
   border = "+{edge.repeat(label.size)}+"
   middle = "{side}{label}{side}"
-  parse([border, middle, border], 1)[0]
+  parse(numbered([border, middle, border]))[0]
 }
 
 fn refusal(label: Str, edge: Str = "~", side: Str = "|") -> Text {
@@ -44,5 +46,8 @@ test "a label has one name and no unknown words" {
 
 test "a name can't be drawn twice" {
   lines = ["+~~~+ +~~~+", "| a | |h=1|", "|h=1| | a |", "+~~~+ +~~~+"]
-  expect parse(lines, 5) fails Mistake { line: 5, message: "a is drawn twice in one layout" }
+  expect parse(numbered(lines, 5)) fails Mistake {
+    line: 5,
+    message: "a is drawn twice in one layout",
+  }
 }

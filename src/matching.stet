@@ -5,8 +5,9 @@ import ./wireframe { Presence }
 
 // Where a layout has a box.
 pub data Spot {
-  rank: Int,    // its position, if the layout's rows and columns are taken in turn
-  lines: Span,  // the lines that it's drawn on
+  rank: Int,   // its position, if the layout's rows and columns are taken in turn
+  down: Span,  // the rows of the drawing that it covers
+  line: Int,   // where its top edge is in the file
 }
 
 // `spots` has an entry for each layout.
@@ -38,7 +39,7 @@ pub fn match_boxes(layouts: [List<DrawnBox>]) -> List<MatchedBox> {
 
       invariant every each in boxes[..rank] { has_spot(matched.get(each.name), layout) }
 
-      matched[box.name].spots[layout] = Spot { rank, lines: box.area.down }
+      matched[box.name].spots[layout] = Spot { rank, down: box.area.down, line: box.line }
     }
   }
 
@@ -64,7 +65,8 @@ pub spec fn is_in_place(box: MatchedBox, layouts: [List<DrawnBox>]) -> Bool {
       if box.spots[layout] is some(spot) {
         boxes.get(spot.rank) is some(drawn)
           and drawn.name == box.name
-          and drawn.area.down == spot.lines
+          and drawn.area.down == spot.down
+          and drawn.line == spot.line
       }
     }
 }

@@ -4,7 +4,7 @@ import ./matching { MatchedBox, Spot }
 // Rows are read from the left and columns from the top. But a box needn't come before one in a
 // later column that's drawn wholly above it.
 fn comes_before(first: Spot?, second: Spot?) -> Bool {
-  first is some(a) and second is some(b) and a.rank < b.rank and a.lines.start < b.lines.end
+  first is some(a) and second is some(b) and a.rank < b.rank and a.down.start < b.down.end
 }
 
 // The narrowest layout in which `first` has to be read before `second`.

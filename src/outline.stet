@@ -3,24 +3,26 @@ import unicode
 import ./geometry { Axis, Rect, Span }
 import ./mistake { Mistake }
 
+// A row of a drawing, with its line number in the file. A drawing closes up over some of the file's
+// lines, so the number is only for messages, and can't be worked out from the row.
+pub data Line { number: Int, text: Str }
+
 pub data Outline {
-  area: Rect,  // in the file's columns and lines, counted from 1
+  area: Rect,  // in the drawing's columns and rows, counted from 1
   stretches_across: Bool,
   stretches_down: Bool,
-  inside: List<Text>,  // a text for each line between the top and the bottom
+  inside: List<Text>,  // a text for each row between the top and the bottom
 }
 
-// Returns the outlines by their top left corners, line by line. `first_line` is the number of the
-// drawing's first line in its file.
-pub fn trace(lines: [Str], first_line: Int) -> List<Outline> {
-  var sheet = Sheet { first_line, cells: [] }
-  for index, line in lines { sheet.cells.push(cells_of(line, first_line + index)) }
+// Returns the outlines by their top left corners, line by line.
+pub fn trace(lines: [Line]) -> List<Outline> {
+  var sheet = Sheet { lines, cells: lines.map(line => cells_of(line)) }
 
   // Each box is erased once it's traced, so whatever comes next has to be another's corner.
   var outlines = List<Outline>()
-  for line in first_line..first_line + lines.size {
-    for column in 1..=sheet.cells[line - first_line].size {
-      corner = Point { line, column }
+  for row in 1..=lines.size {
+    for column in 1..=sheet.cells[row - 1].size {
+      corner = Point { row, column }
       if sheet.at(corner) != " " { outlines.push(sheet.take_box(corner)) }
     }
   }
@@ -28,29 +30,25 @@ pub fn trace(lines: [Str], first_line: Int) -> List<Outline> {
   outlines
 }
 
-data Point { line: Int, column: Int }
+data Point { row: Int, column: Int }
 
 fn Point.next(self, axis: Axis) -> Point {
   match axis {
     :across => Point { ..self, column: @column + 1 }
-    :down => Point { ..self, line: @line + 1 }
+    :down => Point { ..self, row: @row + 1 }
   }
-}
-
-fn Point.mistake(self, message: Str) -> Mistake {
-  Mistake { line: @line, message: "at column {@column}, {message}" }
 }
 
 // The drawing as an editor shows it. A wide character is followed by an empty cell.
-type Sheet { first_line: Int, cells: List<List<Str>> }
+type Sheet { lines: [Line], cells: List<List<Str>> }
 
-fn cells_of(text: Str, line: Int) -> List<Str> {
-  if text.has('\t') {
-    fail Mistake { line, message: "draw with spaces, and not tabs" }
+fn cells_of(line: Line) -> List<Str> {
+  if line.text.has('\t') {
+    fail Mistake { line: line.number, message: "draw with spaces, and not tabs" }
   }
 
   var cells = List<Str>()
-  for character in unicode.graphemes(text) {
+  for character in unicode.graphemes(line.text) {
     cells.push(character)
     for _ in 1..unicode.display_width(character) { cells.push("") }
   }
@@ -60,13 +58,19 @@ fn cells_of(text: Str, line: Int) -> List<Str> {
 
 // The sheet is blank past the end of a line, and below the last one.
 fn Sheet.at(self, point: Point) -> Str {
-  row = @cells.get(point.line - @first_line) else return " "
+  row = @cells.get(point.row - 1) else return " "
   row.get(point.column - 1) else " "
+}
+
+fn Sheet.mistake(self, point: Point, message: Str) -> Mistake {
+  // An edge that runs off the bottom of the sheet is broken just below its last line.
+  line = @lines.get(point.row - 1)?.number else (@lines[@lines.size - 1].number + 1)
+  Mistake { line, message: "at column {point.column}, {message}" }
 }
 
 fn Sheet.take_box(edit self, corner: Point) -> Outline {
   if @at(corner) != "+" {
-    fail corner.mistake("'{@at(corner)}' isn't part of a box with four edges of its own")
+    fail @mistake(corner, "'{@at(corner)}' isn't part of a box with four edges of its own")
   }
 
   top = @edge(corner, :across)
@@ -74,16 +78,16 @@ fn Sheet.take_box(edit self, corner: Point) -> Outline {
   right = @edge(top.end, :down)
   bottom = @edge(left.end, :across)
   if right.end != bottom.end {
-    fail corner.mistake("this box's bottom and right edges don't meet")
+    fail @mistake(corner, "this box's bottom and right edges don't meet")
   }
 
   if top.stretches != bottom.stretches or left.stretches != right.stretches {
-    fail corner.mistake("an edge of this box stretches, but the opposite edge doesn't")
+    fail @mistake(corner, "an edge of this box stretches, but the opposite edge doesn't")
   }
 
   area = Rect {
     across: Span { start: corner.column, end: bottom.end.column + 1 },
-    down: Span { start: corner.line, end: bottom.end.line + 1 },
+    down: Span { start: corner.row, end: bottom.end.row + 1 },
   }
 
   inside = @text_inside(area)
@@ -105,24 +109,23 @@ fn Sheet.edge(self, corner: Point, axis: Axis) -> Edge {
     if @at(end) == elastic {
       stretches = true
     } else if @at(end) != solid {
-      fail end.mistake("a box's edge is broken: expected '{solid}', '{elastic}' or '+'")
+      fail @mistake(end, "a box's edge is broken: expected '{solid}', '{elastic}' or '+'")
     }
 
     end = end.next(axis)
   }
 
-  if end == corner.next(axis) { fail corner.mistake("this box has no room for a name") }
+  if end == corner.next(axis) { fail @mistake(corner, "this box has no room for a name") }
   Edge { end, stretches }
 }
 
 fn Sheet.text_inside(self, area: Rect) -> List<Text> {
-  rows = @cells[area.down.start + 1 - @first_line..area.down.end - 1 - @first_line]
+  rows = @cells[area.down.start..area.down.end - 2]
   rows.map(row => row[area.across.start..area.across.end - 2].join(""))
 }
 
 fn Sheet.erase(edit self, area: Rect) {
-  for line in area.down.start..area.down.end {
-    edit row = @cells[line - @first_line]
+  for edit row in @cells[area.down.start - 1..area.down.end - 1] {
     for column in area.across.start..area.across.end { row[column - 1] = " " }
   }
 }

@@ -1,5 +1,7 @@
+import ./sketches { numbered }
+
 fn refusal(lines: [Str]) -> Text {
-  _ = trace(lines, 1) catch mistake { return "{mistake.line}: {mistake.message}" }
+  _ = trace(numbered(lines)) catch mistake { return "{mistake.line}: {mistake.message}" }
   "accepted"
 }
 
@@ -10,15 +12,15 @@ test "boxes are found with their places, edges and text" {
     | a |: c :
     +~~~++---+
     """
-  expect trace(drawing.lines(), 10) == [
+  expect trace(numbered(drawing.lines(), 10)) == [
     Outline {
-      area: Rect { across: Span { start: 6, end: 11 }, down: Span { start: 10, end: 14 } },
+      area: Rect { across: Span { start: 6, end: 11 }, down: Span { start: 1, end: 5 } },
       stretches_across: false,
       stretches_down: true,
       inside: [" b ", " c "],
     },
     Outline {
-      area: Rect { across: Span { start: 1, end: 6 }, down: Span { start: 11, end: 14 } },
+      area: Rect { across: Span { start: 1, end: 6 }, down: Span { start: 2, end: 5 } },
       stretches_across: true,
       stretches_down: false,
       inside: [" a "],
@@ -27,7 +29,7 @@ test "boxes are found with their places, edges and text" {
 }
 
 test "characters take the columns that an editor gives them" {
-  expect trace(["+----+", "|天気|", "|cafe\u{301}|", "+----+"], 1)[0].inside
+  expect trace(numbered(["+----+", "|天気|", "|cafe\u{301}|", "+----+"]))[0].inside
     == ["天気", "cafe\u{301}"]
 }
 

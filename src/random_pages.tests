@@ -64,9 +64,9 @@ pub fn random_page(edit rng: random.Rng, has_fixed_widths: Bool = true) -> Rando
       margin: rng.below(30),
     }
 
-    layout.boxes = random_boxes(edit rng, names, line + 1, has_fixed_widths)
+    layout.boxes = random_boxes(edit rng, names, line, has_fixed_widths)
     text += "layout {layout.name} {width} gap={layout.gap} margin={layout.margin}\n"
-    text += sketches.draw(layout.boxes, line + 1)
+    text += sketches.draw(layout.boxes)
     source.layouts.push(layout)
   }
 
@@ -77,12 +77,12 @@ pub fn random_page(edit rng: random.Rng, has_fixed_widths: Bool = true) -> Rando
 fn random_boxes(
   edit rng: random.Rng,
   all_names: [Text],
-  top: Int,
+  heading_line: Int,
   has_fixed_widths: Bool,
 ) -> List<DrawnBox> {
   sheet = Rect {
     across: Span { start: 1, end: 10 + rng.below(60) },
-    down: Span { start: top, end: top + 15 + rng.below(25) },
+    down: Span { start: 1, end: 16 + rng.below(25) },
   }
 
   areas = random_areas(edit rng, sheet, 2 + rng.below(all_names.size - 1))
@@ -93,7 +93,8 @@ fn random_boxes(
   var boxes = List<DrawnBox>()
   for at, area in areas {
     widens = not has_fixed_widths or rng.below(2) == 0
-    boxes.push(DrawnBox { name: names[at], area, sizing: random_sizing(edit rng, widens) })
+    line = heading_line + area.down.start
+    boxes.push(DrawnBox { name: names[at], line, area, sizing: random_sizing(edit rng, widens) })
   }
 
   boxes.sorted_by(box => (box.area.down.start, box.area.across.start))

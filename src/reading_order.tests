@@ -80,14 +80,14 @@ fn checked_circle(mistake: Mistake, layouts: [Layout]) -> List<Link> {
     is_above = a.down.end <= b.down.start
     expect is_above or (a.across.end <= b.across.start and a.down.overlaps(b.down))
     relation = if is_above { "above" } else { "left of" }
-    expect line == "  {layout.name} has {first.name} {relation} {second.name} (line {a.down.start})"
+    expect line == "  {layout.name} has {first.name} {relation} {second.name} (line {first.line})"
     Link { layout, first, second }
   })
 
   names = circle.map(link => link.first.name)
   expect circle.map(link => link.second.name) == names[1..] + names[..1]
   expect lines[0] == "the layouts contradict each other on the reading order of {names.join(", ")}"
-  expect mistake.line == circle[0].first.area.down.start
+  expect mistake.line == circle[0].first.line
   circle
 }
 

@@ -14,6 +14,7 @@ type Row = List<DrawnBox>
 fn random_box(edit rng: random.Rng, row: Int, across: Span, stretches: Bool) -> DrawnBox {
   DrawnBox {
     name: "box-{row}-{across.start}",
+    line: row * 3,
     area: Rect { across, down: Span { start: row * 3, end: row * 3 + 3 } },
     sizing: Sizing {
       width: Extent { least: 1 + rng.below(300), stretches },
@@ -133,6 +134,7 @@ fn random_block(edit rng: random.Rng, across: Span, down: Span) -> List<DrawnBox
 fn box_at(edit rng: random.Rng, area: Rect, widens: Bool) -> DrawnBox {
   DrawnBox {
     name: "box-{area.down.start}-{area.across.start}",
+    line: area.down.start,
     area,
     sizing: random_sizing(edit rng, widens),
   }

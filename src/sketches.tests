@@ -3,6 +3,7 @@ import random
 import ./division
 import ./drawing { DrawnBox, Extent, Sizing }
 import ./geometry { Axis, Rect, Span }
+import ./outline { Line }
 
 // Turns a grid such as "aaB/cdB" into a drawing. Each letter is a box over the cells that have it,
 // a dot is an empty cell, and a slash starts a new line. A capital is a fixed box of 100 by 50, and
@@ -27,19 +28,19 @@ pub fn sketch(grid: Str) -> Text {
       height: Extent { least: if stretches { 30 } else { 50 }, stretches },
     }
 
-    DrawnBox { name: "{Char(letter)}", area, sizing }
+    DrawnBox { name: "{Char(letter)}", line: top, area, sizing }
   })
 
-  draw(boxes, 1)
+  draw(boxes)
 }
 
-// The lines of a file that have these boxes, from the line that's numbered `first_line`.
-pub fn draw(boxes: [DrawnBox], first_line: Int) -> Text {
+// The drawing that has these boxes.
+pub fn draw(boxes: [DrawnBox]) -> Text {
   var sheet = List<List<u8>>()
   for box in boxes {
     Sizing { width, height } = box.sizing
     (left, right) = (box.area.across.start - 1, box.area.across.end - 2)
-    (top, bottom) = (box.area.down.start - first_line, box.area.down.end - first_line - 1)
+    (top, bottom) = (box.area.down.start - 1, box.area.down.end - 2)
     sheet.grow_to(bottom + 1, [])
     for y in top..=bottom {
       sheet[y].grow_to(right + 1, ' ')
@@ -72,7 +73,12 @@ table stroke(is_top_or_bottom: Bool, is_side: Bool, widens: Bool, lengthens: Boo
   false | false | _     | _     => ' '
 }
 
-pub fn sketched_boxes(grid: Str) -> List<DrawnBox> { drawing.parse(sketch(grid).lines(), 1) }
+// Lines that follow one another in a file.
+pub fn numbered(texts: [Str], first_line: Int = 1) -> List<Line> {
+  List.filled_by(texts.size, at => Line { number: first_line + at, text: texts[at] })
+}
+
+pub fn sketched_boxes(grid: Str) -> List<DrawnBox> { drawing.parse(numbered(sketch(grid).lines())) }
 
 // A grid that can always be cut into rows and columns, and is the same for the same seed.
 pub fn random_grid(seed: u64, letters: Str = "abcdefGHIJ..") -> Text {

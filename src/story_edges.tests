@@ -26,6 +26,7 @@ fn random_pieces(edit rng: random.Rng, span: Span, count: Int, step: Int, gap: I
 fn random_box(edit rng: random.Rng, across: Span, down: Span, widens: Bool) -> DrawnBox {
   DrawnBox {
     name: "box-{down.start}-{across.start}",
+    line: down.start,
     area: Rect { across, down },
     sizing: random_sizing(edit rng, widens),
   }

@@ -1,6 +1,7 @@
 // Reads a wireframe file: its declarations, and a drawing for each layout.
 import ./drawing { DrawnBox }
 import ./mistake { Mistake }
+import ./outline { Line }
 import ./words { Pixels }
 
 // One version of the page, for screens that are `width` pixels wide or more.
@@ -35,24 +36,28 @@ pub fn parse(source: Str) -> Wireframe {
     result.layouts.all(layout => drawing.has_distinct_names(layout.boxes))
   }
 
-  var lines = source.trim_prefix("\u{feff}").lines().map(text => text.cut('#').0)
-  var wireframe = Wireframe {}
-  for index in 0..lines.size {
+  var wireframe = Wireframe {}, drawings = List<List<Line>>()
+  for index, written in source.trim_prefix("\u{feff}").lines() {
     line = index + 1
-    first = lines[index].trim().get(0) else continue
-    if first.is_letter() {
-      wireframe.declare(lines[index].words().list(), line)
-      lines[index] = ""  // This leaves only the drawings.
-    } else if wireframe.layouts.is_empty() {
+    (text, comment) = written.cut('#')
+    first = text.trim().get(0)
+
+    // A line with just a comment or a statement is no part of a drawing, but an empty line is.
+    if text.trim_chars(" ").is_empty() and comment is not none { continue }
+    if first is some(byte) and byte.is_letter() {
+      wireframe.declare(text.words().list(), line)
+      drawings.grow_to(wireframe.layouts.size, [])  // A heading starts a new drawing.
+    } else if edit drawings.last() is some(lines) {
+      lines.push(Line { number: line, text })
+    } else if first is not none {
       fail Mistake { line, message: "a drawing needs a line such as 'layout phone 320' above it" }
     }
   }
 
   if wireframe.layouts.is_empty() { fail Mistake { line: 1, message: "there are no layouts" } }
 
-  ends = wireframe.layouts[1..].map(layout => layout.line) + [lines.size]
   for index, edit layout in wireframe.layouts {
-    layout.boxes = drawing.parse(lines[layout.line..ends[index]], layout.line + 1)
+    layout.boxes = drawing.parse(drawings[index])
     if layout.boxes.is_empty() {
       fail Mistake { line: layout.line, message: "layout {layout.name} has no boxes" }
     }

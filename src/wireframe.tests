@@ -12,7 +12,7 @@ test "layouts are sorted by width, each with its own settings and drawing" {
   layouts = parse("layout wide 900 margin=4 gap=8\n{box}\nlayout phone 320\n{box}").layouts
   expect layouts.map(it => "{it.name} {it.width} {it.gap} {it.margin} at {it.line}")
     == ["phone 320 0 0 at 6", "wide 900 8 4 at 1"]
-  expect layouts.flat_map(layout => layout.boxes.map(drawn => drawn.area.down.start)) == [7, 2]
+  expect layouts.flat_map(layout => layout.boxes.map(drawn => drawn.line)) == [7, 2]
 }
 
 test "declarations and comments can go anywhere" {
