@@ -688,3 +688,34 @@ test "a mistake below a comment in a box has its line in the file" with scenario
     expect run_command("-", input: source) == CommandResult { exit_code: 1, stderr: expected }
   })
 }
+
+test "a tab can come before a comment, or at the end of a line" with scenarios {
+  source = """
+    layout phone 320 gap=8
+    \t# Top of the page
+    +~~~~~~~~~~~~~~+
+    | lead h=240   |\t# top story
+    +~~~~~~~~~~~~~~+\t
+    \t
+    +~~~~~~~~~~~~~~+
+    | weather h=64 |
+    +~~~~~~~~~~~~~~+
+    """
+  expected = """
+    reading order
+      1. lead
+      2. weather
+
+    layout phone 320 gap=8 margin=0
+      column w>=1 h=312
+        box lead w>=1 h=240
+        box weather w>=1 h=64
+
+    screen 375 x 312 (phone)
+      box      x    y  width  height
+      lead     0    0    375     240
+      weather  0  248    375      64
+
+    """
+  expect_report(source, "--width 375", expected)
+}
