@@ -16,7 +16,9 @@ const declarations: List<Text> = ["optional unused", "optional unused # for now"
 
 fn one_of(edit rng: random.Rng, choices: [Text]) -> Text { choices[rng.below(choices.size)] }
 
-fn random_space(edit rng: random.Rng) -> Text { " ".repeat(rng.below(4)) }
+fn random_space(edit rng: random.Rng) -> Text {
+  List.filled_by(rng.below(4), _ => one_of(edit rng, [" ", "\t"])).join("")
+}
 
 // The lines of a file, which may have lost a line or its end, or have a mistyped character.
 fn random_lines(edit rng: random.Rng) -> List<Text> {
@@ -72,7 +74,7 @@ fn random_notes(edit rng: random.Rng) -> List<Text> {
   List.filled_by(count, _ => random_space(edit rng) + one_of(edit rng, comments + declarations))
 }
 
-test "comments and idle declarations change nothing but a message's line numbers" (seed: u64) {
+test "comments, idle declarations and trailing space change only line numbers" (seed: u64) {
   var rng = random.new(seed)
   for _ in 0..pages_per_seed {
     plain = random_lines(edit rng)
@@ -93,4 +95,15 @@ test "comments and idle declarations change nothing but a message's line numbers
 
     expect outcome_of(noted) == expected
   }
+}
+
+test "a tab with any of the drawing after it is refused, at its line in the file" (seed: u64) {
+  var rng = random.new(seed)
+  var lines = random_page(edit rng).text.lines().map(line => "{line}")
+  var at = rng.below(lines.size)
+  while lines[at].trim().get(0) is not some('+' | '|' | ':') { at += 1 }
+  lines[at].insert(rng.below(lines[at].size), "\t")
+  above = lines[..at] + random_notes(edit rng)
+  expect outcome_of(above + lines[at..])
+    == :refused([Mistake { line: above.size + 1, message: "draw with spaces, and not tabs" }])
 }
