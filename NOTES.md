@@ -65,5 +65,5 @@
 - A message about a whole box gives the line of its top edge. An edge that runs off the end of a
   drawing is reported on the line just below the drawing's last, whatever is there.
 - Names are letters and digits of any script, with `-` and `_`, and case matters. Rows are read from
-  the left in every script. Wide characters take two columns, and a drawing can't have tabs.
+  the left in every script. Wide characters take two columns.
 - A number of pixels is a whole number up to 1,000,000,000, and only a gap or a margin can be 0.

@@ -4,6 +4,8 @@ import ./mistake { Mistake }
 import ./outline { Line }
 import ./words { Pixels }
 
+const tabs_and_spaces = ascii_set("\t ")
+
 // One version of the page, for screens that are `width` pixels wide or more.
 pub data Layout {
   name: Text,
@@ -39,11 +41,12 @@ pub fn parse(source: Str) -> Wireframe {
   var wireframe = Wireframe {}, drawings = List<List<Line>>()
   for index, written in source.trim_prefix("\u{feff}").lines() {
     line = index + 1
-    (text, comment) = written.cut('#')
+    (before, comment) = written.cut('#')
+    text = before.trim_end_chars(tabs_and_spaces)
     first = text.trim().get(0)
 
     // A line with just a comment or a statement is no part of a drawing, but an empty line is.
-    if text.trim_chars(" ").is_empty() and comment is not none { continue }
+    if text.is_empty() and comment is not none { continue }
     if first is some(byte) and byte.is_letter() {
       wireframe.declare(text.words().list(), line)
       drawings.grow_to(wireframe.layouts.size, [])  // A heading starts a new drawing.
