@@ -1,31 +1,11 @@
 # Notes
 
 ## Open questions
-- **Should rule 8 outrank README.md's way of dividing a page?** Here it doesn't, since the owner asked
-  for that plain rule, no cleverer guess and nothing else changed. So rule 8 is broken today in at
-  least these drawings, where two stories that are drawn with the same edges can differ on the screen:
-  - One is in a centred row of several boxes that doesn't line up, or between them is a row with no
-    story running into it, or a centred box (which rule 7 keeps apart too). Drawing the sidebar down
-    beside both stories keeps them in one column.
-  - A straight cut across the page runs between them, and between two boxes of the sidebar. Those
-    rows don't stay together, so the edges differ if the two boxes' widths do, or if a minimum holds
-    one of the stories, and otherwise by a pixel of rounding at times. Drawing a sidebar's box or a
-    story across that cut keeps the rows together.
-  - Each shares its row with other boxes or blanks, and a wider story in their column stops a cut from
-    running down beside them. Each row is then sized alone, so a minimum or a fixed neighbour moves an
-    edge in just that row. Cutting such rows into columns would mend it, but the stories in a row
-    would no longer start level on the screen.
-  - One has a stretching box beside it, under the sidebar. That column is then no sidebar, so the row
-    is shared by drawn sizes. Giving that box the sidebar's fixed width keeps the edges.
-  - The upper one has nothing beside it, and has joined the column of a masthead that has a fixed
-    neighbour. It can't then join the sidebar below. The same drawing upside down keeps its edges,
-    since rows are taken from the top. Drawing the sidebar up beside both stories keeps them.
-- **Which row lacks the sidebar, if each has a fixed column that the other lacks?** Here either may:
-  the rows stay together if the rule allows it for one of those sidebars.
-- **Should any sidebar be free to come after the stories?** Here one on the left isn't, and nor is
-  one whose boxes end level with the stories, since that's a grid and is read by rows. A phone that
-  puts either after the stories is a contradiction. The alternative is to let a column of fixed
-  boxes be read late wherever it's drawn.
+- **Is writing a comment on an empty line "adding a comment" in rule 9?** Here it's removing an empty
+  line too, since a line with only a comment takes no room. So it can undo a blank of three lines.
+  That file is the same as one with a comment added between two empty lines, which has no blank.
+- **Should rule 9 cover a comment that isn't UTF-8?** Here the whole file has to be UTF-8 text, so an
+  accented letter that's saved in another encoding makes it unreadable, even in a comment.
 
 ## Rules that must always hold
 1. Boxes never overlap, and never leave the screen.
@@ -38,7 +18,8 @@
    up with no other row, is centred on every screen to within a pixel. It's below everything that I
    drew above it, and above everything that I drew below it.
 8. Stretching stories that I draw one under another with the same edges, and that run on past the end
-   of a fixed sidebar, have the same edges on the screen. But see the first open question.
+   of a fixed sidebar, have the same edges on the screen, apart from the limits that README.md gives
+   under "Rows and sidebars".
 9. Adding or removing a comment, or a whole line that holds only a comment, never changes the reading
    order, a layout or a rectangle, or whether my file is accepted.
 10. A line number in a message is the line that my editor shows for the thing that it's about.

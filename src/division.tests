@@ -60,7 +60,7 @@ test "a centred box ends the stories' column, unless the sidebar is drawn down b
   expect divided("aaaaB/..C.B/dddd.") == "row(column(a row(_ C _) d) column(B _))"
 }
 
-// The stories a and c are drawn with the same edges, but the rule parts them. See NOTES.md.
+// The stories a and c are drawn with the same edges, but the rule parts them. See README.md.
 test "the same edges aren't enough to keep two stories in one column" {
   expect divided("aB/.D/c.") == "column(row(a B) row(_ D) row(c _))"
   expect divided("BaeFF/.cdd.") == "column(row(B a e F) row(_ c d _))"

@@ -19,7 +19,6 @@ test "a sidebar can come after the story beside it, or later, but not before" {
   expect order_of(["a/s/b/t/c", desktop]) is none
 }
 
-// This is an open question in NOTES.md.
 test "a sidebar can't come last if it's on the left, or level with the stories" {
   expect order_of(["a/c/S", "aS/c."]) == "acS"
   expect order_of(["a/c/S", "Sa/.c"]) is none

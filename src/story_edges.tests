@@ -144,8 +144,7 @@ test "rows of one to three stories keep their edges, while no minimum holds a st
   }
 }
 
-// The tests above leave out the drawings below, where README.md's way of dividing a page goes
-// against rule 8. That's the first open question in NOTES.md, and these show what happens today.
+// The tests above leave out the drawings below, which show the limits that README.md gives.
 
 // The left and right edges of stories a and c. `widths` replaces the sketch's widths or minimums.
 fn edges_of(grid: Str, width: Int, widths: [(Str, Size)] = []) -> List<(Int, Int)> {
@@ -191,4 +190,13 @@ test "a story that has joined a masthead's column can't also join the sidebar be
   expect edges_of("mmmS/aa../ccTT", 900) == [(0, 523), (0, 790)]
   expect edges_of("ccTT/aa../mmmS", 900) == [(0, 790), (0, 790)]
   expect edges_of("mmmS/aaTT/ccTT", 900) == [(0, 790), (0, 790)]
+}
+
+test "a box that's drawn across the stories' edge lets a fixed neighbour move it" {
+  expect edges_of(each("DaS/ff./.c.", "DaS/FF./.c."), 900) == [(110, 790), (400, 790)]
+}
+
+test "a tall box can tie a story to a row that crosses the sidebar" {
+  expect edges_of(".aS/dc./dee", 900) == [(400, 790), (303, 596)]
+  expect edges_of(".aS/dc./.ee", 900) == [(400, 790), (400, 790)]
 }
