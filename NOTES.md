@@ -1,11 +1,10 @@
 # Notes
 
 ## Open questions
-- **Is writing a comment on an empty line "adding a comment" in rule 9?** Here it's removing an empty
-  line too, since a line with only a comment takes no room. So it can undo a blank of three lines.
-  That file is the same as one with a comment added between two empty lines, which has no blank.
-- **Should rule 9 cover a comment that isn't UTF-8?** Here the whole file has to be UTF-8 text, so an
-  accented letter that's saved in another encoding makes it unreadable, even in a comment.
+- **What does a row of fixed boxes with a drawn blank, such as a centred advert, add to its column's
+  maximum?** A fixed part counts as its width, but a row with a drawn blank has no maximum. Here it
+  counts as its width, since it's described as fixed (`row w=970`). So an advert doesn't stop a column
+  of stories from having a maximum, and it's centred in what that column gets.
 
 ## Rules that must always hold
 1. Boxes never overlap, and never leave the screen.
@@ -21,8 +20,13 @@
    of a fixed sidebar, have the same edges on the screen, apart from the limits that README.md gives
    under "Rows and sidebars".
 9. Adding or removing a comment, or a whole line that holds only a comment, never changes the reading
-   order, a layout or a rectangle, or whether my file is accepted.
+   order, a layout or a rectangle, or whether my file is accepted. There are three exceptions: a
+   comment that I type on an empty line uses that line up, a comment has to be UTF-8 like the rest of
+   the file, and a `#` hides any of the drawing that's to its right.
 10. A line number in a message is the line that my editor shows for the thing that it's about.
+11. On every screen, a box with a shape has exactly the height that its width gives, or at least that
+    with `:` sides.
+12. No box or page is wider than its maximum.
 
 ## Other rules
 - A drawing that straight cuts can't divide, such as a pinwheel, is an error that names its boxes.
@@ -48,3 +52,7 @@
 - Names are letters and digits of any script, with `-` and `_`, and case matters. Rows are read from
   the left in every script. Wide characters take two columns.
 - A number of pixels is a whole number up to 1,000,000,000, and only a gap or a margin can be 0.
+  So a shape can't end in `+0`. The height that a shape gives can be more than 1,000,000,000.
+- A `w<=` can equal the box's minimum, and a `max` its layout's width. A `w<=` on a fixed width or
+  under the minimum is a mistake about the whole box, and a malformed shape is one about its own line.
+- A file with no shape or maximum is refused in words that mention neither.
