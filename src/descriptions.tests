@@ -10,7 +10,15 @@ import ./random_pages { random_page }
 import ./text_report
 
 data Report is Json { layouts: List<Description> }
-data Description is Json { name: Text, width: Int, gap: Int, margin: Int, root: Part }
+
+data Description is Json {
+  name: Text,
+  width: Int,
+  gap: Int,
+  margin: Int,
+  max_width: Int? = none,
+  root: Part,
+}
 
 data Part is Json {
   kind: Text,
@@ -102,15 +110,17 @@ fn description_of(compiled: page.Page) -> Description {
 
 test "a layout's description gives just the rectangles that are written" (seed: u64, spare: u16) {
   compiled = random_compiled(seed)
-  Description { gap, margin, root, .. } = description_of(compiled)
+  Description { gap, margin, max_width, root, .. } = description_of(compiled)
 
   // Minimums hold more of the parts on a screen that only just fits.
   for extra in [0, spare % 200, spare] {
     screen = compiled.screen(root.least(:across) + 2 * margin + extra)
     expect screen.height == root.least(:down) + 2 * margin
 
+    page_width = min(screen.width, max_width else screen.width)
+    right = screen.width - (screen.width - page_width) / 2
     room = Rect {
-      across: Span { start: margin, end: screen.width - margin },
+      across: Span { start: right - page_width + margin, end: right - margin },
       down: Span { start: margin, end: screen.height - margin },
     }
 
@@ -165,7 +175,8 @@ fn Part.lines(self, indent: Str, is_shared: Bool) -> List<Text> {
 
 test "the text describes the same layout as the JSON" (seed: u64) {
   compiled = random_compiled(seed)
-  Description { name, width, gap, margin, root } = description_of(compiled)
-  lines = ["layout {name} {width} gap={gap} margin={margin}"] + root.lines("  ", false)
+  Description { name, width, gap, margin, max_width, root } = description_of(compiled)
+  limit = if max_width is some(most) { " max={most}" } else { "" }
+  lines = ["layout {name} {width} gap={gap} margin={margin}{limit}"] + root.lines("  ", false)
   expect text_report.write(compiled, []).cut_text("\n\n").1 == lines.join("\n") + "\n"
 }

@@ -29,6 +29,7 @@ fn put_version(edit out: Encoder, version: Version) {
   put_int(edit out, "width", version.layout.width)
   put_int(edit out, "gap", version.layout.gap)
   put_int(edit out, "margin", version.layout.margin)
+  if version.layout.max_width is some(most) { put_int(edit out, "max_width", most) }
   out.add_name("root")
   out.open_object()
   put_node(edit out, version.root)

@@ -201,7 +201,9 @@ pub fn Page.screen(self, width: Pixels) -> Screen {
 
   version = @versions.last_where(each => each.layout.width <= width) else @versions[0]
   Version { layout, root } = version
-  placed = placement.place_page(root, layout.margin, width)
+  page_width = min(width, layout.max_width else width)
+  left = (width - page_width).ceil_div(2)
+  placed = placement.place_page(root, layout.margin, page_width, left)
     else fail TooNarrow { width, layout: layout.name, needed: version.least_width() }
   height = placement.page_height(root, layout.margin)
   Screen { width, height, layout: layout.name, placement: placed }
@@ -220,17 +222,21 @@ spec fn Page.is_for(self, version: Version, width: Int) -> Bool {
 spec fn Screen.shows(self, version: Version, width: Int) -> Bool {
   (layout, root) = (version.layout, version.root)
   margin = layout.margin
+
+  // The pixels past the page's maximum are split between its sides, with an odd one on the left.
+  spare = if layout.max_width is some(most) and most < width { width - most } else { 0 }
+  (left, right) = (spare - spare / 2 + margin, width - spare / 2 - margin)
   @width == width
     and @layout == layout.name
     and @height == root.sizing.height.least + 2 * margin
     and is_permutation(@placement.boxes.map(box => box.drawn), layout.boxes)
     and placement.is_sound(@placement)
     and placement.keeps_gap(@placement, layout.gap)
-    and row_rules.fills(root, margin, width - margin, @placement)
+    and row_rules.fills(root, left, right, @placement)
     and @placement.rows.size == row_rules.row_count(root)
     and every box in @placement.boxes {
-      margin <= box.area.across.start
-        and box.area.across.end <= width - margin
+      left <= box.area.across.start
+        and box.area.across.end <= right
         and margin <= box.area.down.start
         and box.area.down.end <= @height - margin
     }

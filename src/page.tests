@@ -20,6 +20,16 @@ test "a layout serves from its own width up to the next one's" {
   expect page.screen(99) fails TooNarrow { width: 99, layout: "phone", needed: 100 }
 }
 
+test "a page stops growing at its max, and is centred with an odd pixel on the left" {
+  drawing = sketch("a")
+  source = "layout phone 320 margin=5 max=400\n{drawing}layout desktop 900\n{drawing}"
+  page = compile(wireframe.parse(source))
+  (width, start, end) =
+    each((100, 5, 95), (400, 5, 395), (401, 6, 396), (402, 6, 396), (899, 255, 645), (900, 0, 900))
+  across = page.screen(width).placement.boxes[0].area.across
+  expect (across.start, across.end) == (start, end)
+}
+
 test "different kinds of mistake are reported together" {
   expect mistakes_in("ABCD", "B/A/C") == [
     "7: layout desktop is missing the required box D",

@@ -29,15 +29,16 @@ pub fn least_width(root: Node, margin: Pixels) -> Int { root.sizing.width.least 
 // A page scrolls, so it's only as tall as it has to be.
 pub fn page_height(root: Node, margin: Pixels) -> Int { root.sizing.height.least + 2 * margin }
 
-// Returns none if the screen is too narrow.
-pub fn place_page(root: Node, margin: Pixels, width: Pixels) -> Placement? {
+// The page is `width` pixels wide, and starts `left` pixels into the screen. Returns none if that's
+// too narrow.
+pub fn place_page(root: Node, margin: Pixels, width: Pixels, left: Pixels = 0) -> Placement? {
   claim (result is none) == (width < least_width(root, margin))
   claim if result is some(placement) {
     is_sound(placement)
       and placement.boxes.map(box => box.drawn) == boxes_in(root)
       and every box in placement.boxes {
-        margin <= box.area.across.start
-          and box.area.across.end <= width - margin
+        left + margin <= box.area.across.start
+          and box.area.across.end <= left + width - margin
           and margin <= box.area.down.start
           and box.area.down.end <= page_height(root, margin) - margin
       }
@@ -51,13 +52,14 @@ pub fn place_page(root: Node, margin: Pixels, width: Pixels) -> Placement? {
 
   // Each row and column gets all the pixels that it has room for, and each row is listed once.
   claim if result is some(placement) {
-    fills(root, margin, width - margin, placement) and placement.rows.size == row_count(root)
+    fills(root, left + margin, left + width - margin, placement)
+      and placement.rows.size == row_count(root)
   }
 
   if width < least_width(root, margin) { return none }
 
   place(root, Rect {
-    across: Span { start: margin, end: width - margin },
+    across: Span { start: left + margin, end: left + width - margin },
     down: Span { start: margin, end: page_height(root, margin) - margin },
   })
 }

@@ -65,8 +65,14 @@ pub fn random_page(edit rng: random.Rng, has_fixed_widths: Bool = true) -> Rando
     }
 
     layout.boxes = random_boxes(edit rng, names, line, has_fixed_widths)
-    text += "layout {layout.name} {width} gap={layout.gap} margin={layout.margin}\n"
-    text += sketches.draw(layout.boxes)
+    text += "layout {layout.name} {width} gap={layout.gap} margin={layout.margin}"
+    if rng.below(3) == 0 {
+      most = width + rng.below(1500)
+      layout.max_width = most
+      text += " max={most}"
+    }
+
+    text += "\n" + sketches.draw(layout.boxes)
     source.layouts.push(layout)
   }
 

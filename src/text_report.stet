@@ -11,7 +11,9 @@ pub fn write(compiled: Page, screens: [Screen]) -> Text {
 
   for version in compiled.versions {
     layout = version.layout
-    out += "\nlayout {layout.name} {layout.width} gap={layout.gap} margin={layout.margin}\n"
+    out += "\nlayout {layout.name} {layout.width} gap={layout.gap} margin={layout.margin}"
+    if layout.max_width is some(most) { out += " max={most}" }
+    out += "\n"
     add_node(edit out, version.root, 1, "")
   }
 

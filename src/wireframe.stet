@@ -13,8 +13,9 @@ pub data Layout {
   width: Pixels,
   gap: Pixels = 0,
   margin: Pixels = 0,
+  max_width: Pixels? = none,  // of the page, with its margins
   boxes: List<DrawnBox> = [],
-}
+} where width <= (max_width else width)
 
 pub type Presence = required | optional
 
@@ -114,13 +115,27 @@ fn parse_heading(heading: [Str], line: Int) -> Layout {
   var keys = Set<Text>()
   for setting in heading[2..] {
     (key, some(digits)) = setting.cut('=') else fail malformed
+    if key == "max" and keys.has(key) {
+      fail Mistake { line, message: "a layout can have only one max" }
+    }
+
     if not keys.add(key) { fail malformed }
     match key {
       "gap" => layout.gap = words.parse_pixels(digits, 0, line)
       "margin" => layout.margin = words.parse_pixels(digits, 0, line)
+      "max" => layout.max_width = parse_max_width(digits, layout)
       else => fail malformed
     }
   }
 
   layout
+}
+
+fn parse_max_width(digits: Str, layout: Layout) -> Pixels {
+  most = words.parse_pixels(digits, 1, layout.line)
+  if most >= layout.width { return most }
+  fail Mistake {
+    line: layout.line,
+    message: "layout {layout.name} starts at {layout.width} px, but has max={most}",
+  }
 }

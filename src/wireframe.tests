@@ -37,6 +37,14 @@ test "a heading has a name, a width and known settings" {
   expect refusal("layout {heading}\n{box}") == "1: expected 'layout NAME WIDTH [gap=N] [margin=N]'"
 }
 
+test "a layout has one max at most, which isn't under its own width" {
+  expect parse("layout a 320 max=320 gap=1\n{box}").layouts[0].max_width == 320
+  expect refusal("\nlayout a 320 max=319\n{box}") == "2: layout a starts at 320 px, but has max=319"
+  expect refusal("layout a 320 max=400 max=400\n{box}") == "1: a layout can have only one max"
+  expect refusal("layout a 320 max=wide\n{box}")
+    == "1: 'wide' isn't a number of pixels from 1 to 1,000,000,000"
+}
+
 test "mistakes in the file's structure have their lines" {
   expect refusal("") == "1: there are no layouts"
   expect refusal("\n{box}") == "2: a drawing needs a line such as 'layout phone 320' above it"
