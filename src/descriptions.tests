@@ -25,6 +25,7 @@ data Part is Json {
   name: Text? = none,
   width: Int? = none,
   min_width: Int? = none,
+  max_width: Int? = none,
   height: Int? = none,
   min_height: Int? = none,
   size: Int = 0,
@@ -41,31 +42,63 @@ fn Part.least(self, axis: Axis) -> Int {
   @fixed(axis) else minimum else @size
 }
 
+fn Part.most(self, axis: Axis) -> Int? {
+  if axis is :across { @max_width } else { none }
+}
+
 // A box or a group that stretches pays for one gap out of its share.
 fn Part.charge(self, gap: Int) -> Int {
   if @kind == "blank" { 0 } else { gap }
 }
 
-// Where each part ends. Parts that would be under their minimums are held there, all at once.
-fn ends_of(parts: [Part], axis: Axis, room: Span, gap: Int) -> List<Int> {
-  whole = parts.sum(part => part.share)
-  var spare = room.length()
-  for part in parts {
-    spare += if part.share == 0 { -part.least(axis) } else { part.charge(gap) }
+// A rate of `pixels` for every `shares`.
+data Rate { pixels: Int, shares: Int }
+
+// The part's size at this rate, times `rate.shares`.
+fn Part.size_at(self, rate: Rate, axis: Axis, gap: Int) -> Int {
+  size = max(rate.pixels * @share - @charge(gap) * rate.shares, @least(axis) * rate.shares)
+  if @most(axis) is some(most) { min(size, most * rate.shares) } else { size }
+}
+
+// The rate at which the parts fill `room`, or none if they can't. Their total only bends where one
+// of them meets a bound, so this finds the last such rate that fits, and goes straight on from it.
+fn final_rate(parts: [Part], axis: Axis, room: Int, gap: Int) -> Rate? {
+  var last = Rate { pixels: 0, shares: 1 }
+  for part in parts.filter(each => each.share > 0) {
+    for bound in [part.least(axis), part.most(axis) else part.least(axis)] {
+      bend = Rate { pixels: bound + part.charge(gap), shares: part.share }
+      if parts.sum(each => each.size_at(bend, axis, gap)) <= room * bend.shares
+          and bend.pixels * last.shares > last.pixels * bend.shares {
+        last = bend
+      }
+    }
   }
 
-  held = parts.map(part => {
-    is_short = spare * part.share < (part.least(axis) + part.charge(gap)) * whole
-    if is_short { Part { ..part, share: 0 } } else { part }
+  var rate = Rate { pixels: room, shares: 0 }
+  for part in parts {
+    size = part.size_at(last, axis, gap)
+    is_free = size == last.pixels * part.share - part.charge(gap) * last.shares
+      and part.most(axis).map(most => most * last.shares) != size
+    if part.share > 0 and is_free {
+      rate = Rate { pixels: rate.pixels + part.charge(gap), shares: rate.shares + part.share }
+    } else {
+      rate.pixels -= size / last.shares
+    }
+  }
+
+  if rate.shares > 0 { rate } else { none }
+}
+
+// Where each part ends.
+fn ends_of(parts: [Part], axis: Axis, room: Span, gap: Int) -> List<Int> {
+  rate = final_rate(parts, axis, room.length(), gap)
+    else Rate { pixels: room.length() + gap, shares: 1 }
+  var ends = List.filled_by(parts.size, at => {
+    room.start + parts[..at + 1].sum(part => part.size_at(rate, axis, gap)) / rate.shares
   })
 
-  if held != parts { return ends_of(held, axis, room, gap) }
-
-  var ends = List<Int>(), pixels = room.start, shares = 0
-  for part in parts {
-    pixels += if part.share == 0 { part.least(axis) } else { -part.charge(gap) }
-    shares += part.share
-    ends.push(pixels + spare * shares / whole)
+  if parts.last() is some(last) and last.kind == "blank" and last.share == 0 {
+    ends[parts.size - 1] = room.end
   }
 
   ends
@@ -79,7 +112,7 @@ fn Rectangles.add(edit self, part: Part, room: Rect, gap: Int) {
     var area = room
     for axis in Axis.all {
       start = room.span(axis).start
-      if part.fixed(axis) is some(size) {
+      if (part.fixed(axis) else part.most(axis)) is some(size) and size < room.span(axis).length() {
         area = area.with_span(axis, Span { start, end: start + size })
       }
     }
@@ -154,12 +187,39 @@ test "whatever holds a stretching box has a share, which is its drawn size" (see
   expect_drawn_shares(description_of(compiled).root, compiled.versions[0].layout.boxes)
 }
 
+// Expects each group's maximum to follow from its parts', and a row with one to end with a blank.
+fn expect_maximums(group: Part) {
+  if group.parts.is_empty() { return }
+  for part in group.parts { expect_maximums(part) }
+
+  solid = group.parts.filter(part => part.kind is not "gap" | "blank")
+  widths = solid.filter_map(part => part.width else part.max_width)
+  has_drawn_blank =
+    group.kind == "row" and group.parts.any(it => it.kind == "blank" and it.share > 0)
+  if group.width is not none or widths.size < solid.size or has_drawn_blank {
+    expect group.max_width is none
+  } else if group.kind == "row" {
+    expect group.max_width == widths.sum() + group.parts.sum(part => part.size)
+  } else {
+    expect group.max_width == widths.max()
+  }
+
+  ends_with_rest = group.kind == "row" and group.max_width is not none
+  expect group.parts.find(Part { kind: "blank" })
+    == if ends_with_rest { group.parts.size - 1 } else { none }
+}
+
+test "a group's maximum comes from its parts'" (seed: u64) {
+  expect_maximums(description_of(random_compiled(seed)).root)
+}
+
 fn Part.lines(self, indent: Str, is_shared: Bool) -> List<Text> {
   var words: List<Text> = [@kind]
   if @name is some(name) { words.push(name) }
   if @kind != "blank" {
     for (letter, axis) in [("w", Axis.across), ("h", Axis.down)] {
       words.push("{letter}{if @fixed(axis) is none { ">=" } else { "=" }}{@least(axis)}")
+      if @most(axis) is some(most) { words.push("{letter}<={most}") }
     }
   }
 
@@ -168,7 +228,9 @@ fn Part.lines(self, indent: Str, is_shared: Bool) -> List<Text> {
   // The text leaves out gaps, and a last blank that takes all the spare pixels.
   has_shares = @parts.count(part => part.share > 0) > 1
   var shown = @parts.filter(part => part.kind != "gap")
-  if not has_shares and shown.last()?.kind == "blank" { shown.pop() }
+  if shown.last() is some(last) and last.kind == "blank" and (not has_shares or last.share == 0) {
+    shown.pop()
+  }
 
   [indent + words.join(" ")] + shown.flat_map(part => part.lines(indent + "  ", has_shares))
 }

@@ -206,14 +206,18 @@ fn group(bands: [Band], blanks: [Int], region: Rect, axis: Axis, gap: Pixels) ->
     node = divide_region(band.boxes, region.with_span(axis, band.span), gap)
     extent = node.sizing.extent(axis)
     weight = if extent.stretches { band.span.length() + drawn_gap(axis) } else { 0 }
-    track = Track { least: extent.least, weight, allowance: gap }
+    track = Track { least: extent.least, weight, allowance: gap, most: node.sizing.most(axis) }
     parts.push(Part { track, content: :node(node) })
 
     if blanks[index + 1] > 0 { parts.push(blank(blanks[index + 1])) }
   }
 
   // Something has to take the spare pixels.
-  if parts.all(part => part.track.weight == 0) { parts.push(blank(1)) }
+  if parts.all(part => part.track.weight == 0) {
+    parts.push(blank(1))
+  } else if axis is :across and tree.row_maximum(parts) is not none {
+    parts.push(Part { track: Track { least: 0, takes_rest: true }, content: :blank })
+  }
 
   Node.of_parts(axis, parts)
 }

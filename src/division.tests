@@ -94,6 +94,36 @@ test "a group needs room for its boxes and gaps, and stretches if any box does" 
     == drawing.Extent { least: 210, stretches: false }
 }
 
+// Box a can be 300 wide, and b 200.
+fn limited(grid: Str) -> Node {
+  var boxes = sketched_boxes(grid)
+  for edit box in boxes {
+    if box.name == "a" { box.sizing.max_width = 300 }
+    if box.name == "b" { box.sizing.max_width = 200 }
+  }
+
+  divide(boxes, 10)
+}
+
+test "a row's maximum is the sum of its parts', and a column's is the largest" {
+  expect limited("abC").sizing.max_width == 620
+  expect limited("a/b").sizing.max_width == 300
+  expect limited("bbb/CDE").sizing.max_width == 320
+  expect limited("aC/bC").sizing.max_width == 410
+  expect limited(each("ax", "a/x", "a.b", "aaa/.b.", "CD", "C/D")).sizing.max_width is none
+}
+
+test "a fixed row counts as its width, even with a drawn blank" {
+  expect limited("aaa/.C.").sizing.max_width == 300
+}
+
+test "a stretching row ends with a blank only if it has a maximum" {
+  expect shorthand(limited("abC")) == "row(a b C _)"
+  expect shorthand(limited("ax")) == "row(a x)"
+  expect shorthand(limited("a.b")) == "row(a _ b)"
+  expect shorthand(limited("a/b")) == "column(a b)"
+}
+
 test "only the boxes of a pinwheel are blamed for it" {
   expect divided("xxx/aab/ceb/cdd") fails Interlocked { names: ["a", "b", "c", "e", "d"] }
 }

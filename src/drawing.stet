@@ -7,7 +7,8 @@ import ./words
 // A width or a height. If it doesn't stretch, it's exactly `least` pixels.
 pub data Extent { least: Size, stretches: Bool }
 
-pub data Sizing { width: Extent, height: Extent }
+pub data Sizing { width: Extent, height: Extent, max_width: Size? = none }
+  where if max_width is some(most) { width.stretches and width.least <= most }
 
 pub fn Sizing.extent(self, axis: Axis) -> Extent {
   match axis {
@@ -15,6 +16,19 @@ pub fn Sizing.extent(self, axis: Axis) -> Extent {
     :down => @height
   }
 }
+
+// Only a width can have a maximum.
+pub fn Sizing.most(self, axis: Axis) -> Size? {
+  if axis is :across { @max_width } else { none }
+}
+
+// The most that it can use of a width, or none if there's no end to it.
+pub fn Sizing.widest(self) -> Size? {
+  if @width.stretches { @max_width } else { @width.least }
+}
+
+// A box's width, in a place that's `room` pixels wide.
+pub fn Sizing.width_in(self, room: Size) -> Size { min(room, @widest() else room) }
 
 pub data DrawnBox {
   name: Text,
@@ -41,7 +55,12 @@ pub fn parse(lines: [Line]) -> List<DrawnBox> {
 }
 
 // What's written in a box.
-data Label { name: Text? = none, width: Extent? = none, height: Extent? = none }
+data Label {
+  name: Text? = none,
+  width: Extent? = none,
+  height: Extent? = none,
+  max_width: Size? = none,
+}
 
 fn parse_box(traced: Outline, lines: [Line]) -> DrawnBox {
   top = traced.area.down.start - 1
@@ -62,8 +81,19 @@ fn parse_box(traced: Outline, lines: [Line]) -> DrawnBox {
     }
   }
 
+  max_width = label.max_width
+  if max_width is some(most) {
+    if not width.stretches {
+      fail Mistake { line, message: "{name} has a fixed width, so it can't have w<={most}" }
+    }
+
+    if most < width.least {
+      fail Mistake { line, message: "{name} has w<={most}, which is under its w>={width.least}" }
+    }
+  }
+
   if label.height is some(height) and height.stretches == traced.stretches_down {
-    return DrawnBox { name, line, area: traced.area, sizing: Sizing { width, height } }
+    return DrawnBox { name, line, area: traced.area, sizing: Sizing { width, height, max_width } }
   }
 
   fail Mistake { line, message: "{name} needs '|' sides and h=N, or ':' sides and h>=N" }
@@ -76,6 +106,7 @@ fn Label.add(edit self, word: Str, line: Int) {
   extent = Extent { least: words.parse_pixels(digits, 1, line), stretches: key.ends_with(">") }
   match key {
     "w" | "w>" => set_once(edit @width, extent, "width", line)
+    "w<" => set_once(edit @max_width, extent.least, "maximum width", line)
     "h" | "h>" => set_once(edit @height, extent, "height", line)
     else => fail Mistake { line, message: "'{word}' isn't a size: write w=N, w>=N, h=N or h>=N" }
   }

@@ -36,6 +36,21 @@ test "sizes have to agree with the edges" {
   expect refusal(each("a", "a h=9"), side: ":") == about_height
 }
 
+test "a stretching width can have one maximum, which isn't under its minimum" {
+  expect box("a w<=640 h=9", "~", "|").sizing == Sizing {
+    width: Extent { least: 1, stretches: true },
+    height: Extent { least: 9, stretches: false },
+    max_width: 640,
+  }
+
+  expect refusal(each("a w<=5 w>=5 h=9", "a w<=1 h=9")) == "accepted"
+  expect refusal("a w<=4 w>=5 h=9") == "1: a has w<=4, which is under its w>=5"
+  expect refusal("a w=5 w<=5 h=9", edge: "-") == "1: a has a fixed width, so it can't have w<=5"
+  expect refusal("a w<=5 w<=5 h=9") == "2: a box can have only one maximum width"
+  expect refusal("a w<=0 h=9") == "2: '0' isn't a number of pixels from 1 to 1,000,000,000"
+  expect refusal("a h<=9") == "2: 'h<=9' isn't a size: write w=N, w>=N, h=N or h>=N"
+}
+
 test "a label has one name and no unknown words" {
   expect refusal("h=9") == "1: the box at column 1 has no name"
   expect refusal("top story h=9") == "2: a box can have only one name"

@@ -40,6 +40,7 @@ fn put_node(edit out: Encoder, node: Node) {
   put_text(edit out, "kind", node.kind())
   if node.shape is :box(box) { put_text(edit out, "name", box.name) }
   put_extent(edit out, "width", node.sizing.width)
+  if node.sizing.max_width is some(most) { put_int(edit out, "max_width", most) }
   put_extent(edit out, "height", node.sizing.height)
   if node.shape is :group(_, parts) { put_objects(edit out, "parts", parts, put_part) }
 }

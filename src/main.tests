@@ -719,3 +719,41 @@ test "a tab can come before a comment, or at the end of a line" with scenarios {
     """
   expect_report(source, "--width 375", expected)
 }
+
+test "a box is held at a bound only if the row's final rate would take it past" with scenarios {
+  source = """
+    layout tablet 700 gap=10
+    +~~~~~~~~~~~~+ +~~~~~~~~~~~~+ +~~~~~~~~~~~~+
+    | live h=90  | | lead h=90  | | sport h=90 |
+    | w<=100     | | w>=350     | |            |
+    +~~~~~~~~~~~~+ +~~~~~~~~~~~~+ +~~~~~~~~~~~~+
+    """
+  expected = """
+    reading order
+      1. live
+      2. lead
+      3. sport
+
+    layout tablet 700 gap=10 margin=0
+      row w>=372 h=90
+        box live w>=1 w<=100 h=90 share=15
+        box lead w>=350 h=90 share=15
+        box sport w>=1 h=90 share=15
+
+    screen 700 x 90 (tablet)
+      box      x  y  width  height
+      live     0  0    100      90
+      lead   110  0    350      90
+      sport  470  0    230      90
+      row at 0,0: live 100 + gap 10 + lead 350 + gap 10 + sport 230 = 700
+
+    screen 901 x 90 (tablet)
+      box      x  y  width  height
+      live     0  0    100      90
+      lead   110  0    390      90
+      sport  510  0    391      90
+      row at 0,0: live 100 + gap 10 + lead 390 + gap 10 + sport 391 = 901
+
+    """
+  expect_report(source, "--width 700 --width 901", expected)
+}

@@ -92,7 +92,10 @@ spec fn are_spaced(boxes: [PlacedBox], gap: Int) -> Bool {
 }
 
 spec fn has_its_size(box: PlacedBox) -> Bool {
-  suits(box.area.across, box.drawn.sizing.width) and suits(box.area.down, box.drawn.sizing.height)
+  (sizing, width) = (box.drawn.sizing, box.area.across.end - box.area.across.start)
+  suits(box.area.across, sizing.width)
+    and suits(box.area.down, sizing.height)
+    and if sizing.max_width is some(most) { width <= most }
 }
 
 spec fn suits(span: Span, extent: Extent) -> Bool {
@@ -124,9 +127,10 @@ fn place(node: Node, area: Rect) -> Placement {
   }
 }
 
-// A fixed box that's smaller than its place sits at the top left.
+// A box that's smaller than its place sits at the top left.
 fn place_box(drawn: DrawnBox, area: Rect) -> PlacedBox {
-  across = fit(drawn.sizing.width, area.across)
+  width = drawn.sizing.width_in(area.across.length())
+  across = Span { ..area.across, end: area.across.start + width }
   down = fit(drawn.sizing.height, area.down)
   PlacedBox { drawn, area: Rect { across, down } }
 }

@@ -44,6 +44,12 @@ pub fn random_sizing(edit rng: random.Rng, widens: Bool) -> Sizing {
   }
 }
 
+// Gives most stretching widths a maximum, so that whole rows and columns often have one.
+pub fn with_maximum(edit rng: random.Rng, sizing: Sizing) -> Sizing {
+  if not sizing.width.stretches or rng.below(4) == 0 { return sizing }
+  Sizing { ..sizing, max_width: sizing.width.least + rng.below(700) }
+}
+
 pub data RandomPage { text: Text, source: Wireframe }
 
 // A file with up to four layouts that all fit their widths, and what it should be read as. The
@@ -96,11 +102,19 @@ fn random_boxes(
   while names.size > areas.size { names.remove(rng.below(names.size)) }
   if rng.below(3) == 0 { names.swap(rng.below(names.size), rng.below(names.size)) }
 
+  has_maximums = rng.below(2) == 0
   var boxes = List<DrawnBox>()
   for at, area in areas {
     widens = not has_fixed_widths or rng.below(2) == 0
     line = heading_line + area.down.start
-    boxes.push(DrawnBox { name: names[at], line, area, sizing: random_sizing(edit rng, widens) })
+    var sizing = random_sizing(edit rng, widens)
+
+    // A maximum is written on a line of its own.
+    if has_maximums and area.down.length() > least_length(:down) {
+      sizing = with_maximum(edit rng, sizing)
+    }
+
+    boxes.push(DrawnBox { name: names[at], line, area, sizing })
   }
 
   boxes.sorted_by(box => (box.area.down.start, box.area.across.start))

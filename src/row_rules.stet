@@ -34,7 +34,9 @@ pub spec fn fills(node: Node, left: Int, right: Int, placed: Placement) -> Bool 
     :box(drawn) => any box in placed.boxes {
       box.drawn == drawn
         and box.area.across.start == left
-        and (box.area.across.end == right or not drawn.sizing.width.stretches)
+        and if drawn.sizing.width.stretches {
+          box.area.across.end == min(right, left + (drawn.sizing.max_width else (right - left)))
+        }
     }
     :group(:down, parts) => column_fills(parts, left, right, placed)
     :group(:across, parts) => any row in placed.rows {

@@ -4,7 +4,7 @@ import ./division
 import ./drawing { DrawnBox, Extent, Sizing }
 import ./geometry { Rect, Span }
 import ./placement { PlacedBox }
-import ./random_pages { random_areas, random_sizing }
+import ./random_pages { random_areas, random_sizing, with_maximum }
 
 const page_columns = 40
 const pages_per_seed = 50
@@ -157,7 +157,11 @@ test "a centred box is centred between blocks of any shape" (seed: u64, spare: u
     if across.length() < 3 or lines_up(across, above) or lines_up(across, below) { continue }
 
     centred = box_at(edit rng, Rect { across, down }, rng.below(2) == 0)
-    expect_centred(centred, above + [centred] + below, spare)
+    var boxes = above + [centred] + below
+    expect_centred(centred, boxes, spare)
+
+    for edit box in boxes { box.sizing = with_maximum(edit rng, box.sizing) }
+    expect_centred(boxes[above.size], boxes, spare)
   }
 }
 

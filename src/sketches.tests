@@ -38,7 +38,7 @@ pub fn sketch(grid: Str) -> Text {
 pub fn draw(boxes: [DrawnBox]) -> Text {
   var sheet = List<List<u8>>()
   for box in boxes {
-    Sizing { width, height } = box.sizing
+    Sizing { width, height, max_width } = box.sizing
     (left, right) = (box.area.across.start - 1, box.area.across.end - 2)
     (top, bottom) = (box.area.down.start - 1, box.area.down.end - 2)
     sheet.grow_to(bottom + 1, [])
@@ -54,7 +54,9 @@ pub fn draw(boxes: [DrawnBox]) -> Text {
       }
     }
 
-    for y, word in [box.name, "w{size_text(width)}", "h{size_text(height)}"] {
+    var label: List<Text> = [box.name, "w{size_text(width)}", "h{size_text(height)}"]
+    if max_width is some(most) { label.push("w<={most}") }
+    for y, word in label {
       for x, byte in word.bytes { sheet[top + 1 + y][left + 1 + x] = byte }
     }
   }

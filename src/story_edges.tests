@@ -155,6 +155,10 @@ fn edges_of(grid: Str, width: Int, widths: [(Str, Size)] = []) -> List<(Int, Int
     }
   }
 
+  edges_among(boxes, width)
+}
+
+fn edges_among(boxes: [DrawnBox], width: Int) -> List<(Int, Int)> {
   placed = placement.place_page(division.divide(boxes, 10), 0, width) else panic("the page fits")
   placed.boxes
     .filter(box => box.drawn.name is "a" | "c")
@@ -179,6 +183,18 @@ test "a minimum or a fixed neighbour moves a story's edge in its own row alone" 
 test "a minimum moves the edge of a story that has only a blank beside it" {
   expect edges_of("xxxB/aa../cc..", 900) == [(0, 523), (0, 523)]
   expect edges_of("xxxB/aa../cc..", 900, [("a", 700)]) == [(0, 700), (0, 523)]
+}
+
+test "a maximum parts the stories' edges, even in one column" {
+  var boxes = sketched_boxes("aS/c.")
+  boxes[0].sizing.max_width = 500
+  expect edges_among(boxes, 900) == [(0, 500), (0, 790)]
+}
+
+test "a neighbour's maximum moves a story's edge in its own row alone" {
+  var boxes = sketched_boxes("abS/cdS/ee.")
+  boxes[1].sizing.max_width = 100
+  expect edges_among(boxes, 900) == [(0, 680), (0, 390)]
 }
 
 test "a stretching box below the end of a sidebar parts the stories' edges" {

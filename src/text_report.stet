@@ -24,7 +24,8 @@ pub fn write(compiled: Page, screens: [Screen]) -> Text {
 
 fn add_node(edit out: Text, node: Node, depth: Int, suffix: Str) {
   name = if node.shape is :box(box) { " {box.name}" } else { "" }
-  sizes = "w{extent_text(node.sizing.width)} h{extent_text(node.sizing.height)}"
+  limit = if node.sizing.max_width is some(most) { " w<={most}" } else { "" }
+  sizes = "w{extent_text(node.sizing.width)}{limit} h{extent_text(node.sizing.height)}"
   out += "{"  ".repeat(depth)}{node.kind()}{name} {sizes}{suffix}\n"
   if node.shape is :group(_, parts) { add_parts(edit out, parts, depth + 1) }
 }
@@ -36,7 +37,7 @@ fn add_parts(edit out: Text, parts: [Part], depth: Int) {
     match part.content {
       :node(node) => add_node(edit out, node, depth, suffix)
       // It goes without saying that pixels which nothing takes are left at the end.
-      :blank => if is_shared or index < parts.size - 1 {
+      :blank => if not part.track.takes_rest and (is_shared or index < parts.size - 1) {
         out += "{"  ".repeat(depth)}blank{suffix}\n"
       }
       :gap => {}

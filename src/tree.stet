@@ -41,8 +41,16 @@ pub fn Node.of_parts(axis: Axis, take parts: List<Part>) -> Node {
 
   crosswise = thickness(parts, axis.other())
   sizing = match axis {
-    :across => Sizing { width: lengthwise, height: crosswise }
-    :down => Sizing { width: crosswise, height: lengthwise }
+    :across => Sizing {
+      width: lengthwise,
+      height: crosswise,
+      max_width: if lengthwise.stretches { row_maximum(parts) } else { none },
+    }
+    :down => Sizing {
+      width: crosswise,
+      height: lengthwise,
+      max_width: if crosswise.stretches { column_maximum(parts) } else { none },
+    }
   }
 
   Node { sizing, shape: :group(axis, parts) }
@@ -55,6 +63,18 @@ fn thickness(parts: [Part], axis: Axis) -> Extent {
   Extent { least, stretches: parts.any(part => part.stretches(axis)) }
 }
 
+// A drawn blank stretches without end, so a row that has one has no maximum.
+pub fn row_maximum(parts: [Part]) -> Size? { tracks.capacity(parts.map(part => part.track)) }
+
+fn column_maximum(parts: [Part]) -> Size? {
+  var most: Size = 0
+  for part in parts {
+    if part.content is :node(node) { most = max(most, try node.sizing.widest()) }
+  }
+
+  most
+}
+
 // The room that the boxes in this part need.
 pub fn Part.least(self, axis: Axis) -> Size {
   if @content is :node(node) { node.sizing.extent(axis).least } else { 0 }
@@ -65,8 +85,10 @@ pub spec fn Part.asks_for_its_size(self, axis: Axis) -> Bool {
   match @content {
     :node(node) => @track.least == node.sizing.extent(axis).least
       and (node.sizing.extent(axis).stretches or @track.weight == 0)
+      and @track.most == node.sizing.most(axis)
+      and not @track.takes_rest
     :blank => @track.least == 0
-    :gap => true
+    :gap => not @track.takes_rest
   }
 }
 
