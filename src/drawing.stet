@@ -7,8 +7,20 @@ import ./words
 // A width or a height. If it doesn't stretch, it's exactly `least` pixels.
 pub data Extent { least: Size, stretches: Bool }
 
-pub data Sizing { width: Extent, height: Extent, max_width: Size? = none }
-  where if max_width is some(most) { width.stretches and width.least <= most }
+const max_term = 10_000
+
+pub type Term = Int where 1 <= it <= max_term
+
+// The 16:9 of a shape such as h=16:9+96.
+pub data Aspect { across: Term, down: Term }
+
+pub data Sizing {
+  width: Extent,
+  height: Extent,
+  max_width: Size? = none,
+  // If a box has one, its height is what this makes of its width, plus `height.least`.
+  aspect: Aspect? = none,
+} where if max_width is some(most) { width.stretches and width.least <= most }
 
 pub fn Sizing.extent(self, axis: Axis) -> Extent {
   match axis {
@@ -29,6 +41,12 @@ pub fn Sizing.widest(self) -> Size? {
 
 // A box's width, in a place that's `room` pixels wide.
 pub fn Sizing.width_in(self, room: Size) -> Size { min(room, @widest() else room) }
+
+// The least height of a box that's `width` pixels wide.
+pub fn Sizing.height_for(self, width: Size) -> Int {
+  aspect = @aspect else return @height.least
+  (width * aspect.down).ceil_div(aspect.across) + @height.least
+}
 
 pub data DrawnBox {
   name: Text,
@@ -60,6 +78,7 @@ data Label {
   width: Extent? = none,
   height: Extent? = none,
   max_width: Size? = none,
+  aspect: Aspect? = none,
 }
 
 fn parse_box(traced: Outline, lines: [Line]) -> DrawnBox {
@@ -93,7 +112,8 @@ fn parse_box(traced: Outline, lines: [Line]) -> DrawnBox {
   }
 
   if label.height is some(height) and height.stretches == traced.stretches_down {
-    return DrawnBox { name, line, area: traced.area, sizing: Sizing { width, height, max_width } }
+    sizing = Sizing { width, height, max_width, aspect: label.aspect }
+    return DrawnBox { name, line, area: traced.area, sizing }
   }
 
   fail Mistake { line, message: "{name} needs '|' sides and h=N, or ':' sides and h>=N" }
@@ -103,7 +123,14 @@ fn Label.add(edit self, word: Str, line: Int) {
   (key, some(digits)) =
     word.cut('=') else return set_once(edit @name, words.parse_name(word, line), "name", line)
 
-  extent = Extent { least: words.parse_pixels(digits, 1, line), stretches: key.ends_with(">") }
+  stretches = key.ends_with(">")
+  if key is "h" | "h>" and digits.has(':') {
+    (aspect, plus) = parse_shape(digits, line)
+    @aspect = aspect
+    return set_once(edit @height, Extent { least: plus, stretches }, "height", line)
+  }
+
+  extent = Extent { least: words.parse_pixels(digits, 1, line), stretches }
   match key {
     "w" | "w>" => set_once(edit @width, extent, "width", line)
     "w<" => set_once(edit @max_width, extent.least, "maximum width", line)
@@ -111,6 +138,25 @@ fn Label.add(edit self, word: Str, line: Int) {
     else => fail Mistake { line, message: "'{word}' isn't a size: write w=N, w>=N, h=N or h>=N" }
   }
 }
+
+// Reads a shape such as 16:9+96, as its terms and the pixels that it adds.
+fn parse_shape(text: Str, line: Int) -> (Aspect, Size) {
+  malformed = Mistake {
+    line,
+    message: "'{text}' isn't a shape: write 16:9 or 16:9+96, with terms from 1 to {max_term.with_commas()}",
+  }
+
+  (terms, addition) = text.cut('+')
+  (across, some(down)) = terms.cut(':') else fail malformed
+  aspect = Aspect {
+    across: parse_term(across) else fail malformed,
+    down: parse_term(down) else fail malformed,
+  }
+
+  (aspect, if addition is some(digits) { words.parse_pixels(digits, 1, line) } else { 0 })
+}
+
+fn parse_term(digits: Str) -> Term? { Term.of(try digits.parse_digits(10)) }
 
 fn set_once<T>(edit field: T?, take value: T, what: Str, line: Int) {
   if field is not none {

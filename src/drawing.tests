@@ -51,6 +51,53 @@ test "a stretching width can have one maximum, which isn't under its minimum" {
   expect refusal("a h<=9") == "2: 'h<=9' isn't a size: write w=N, w>=N, h=N or h>=N"
 }
 
+test "a height can be a shape, which is kept unreduced" {
+  expect box("a w=100 h=6:4", "-", "|").sizing == Sizing {
+    width: Extent { least: 100, stretches: false },
+    height: Extent { least: 0, stretches: false },
+    aspect: Aspect { across: 6, down: 4 },
+  }
+
+  expect box("a h>=1:10000+96", "~", ":").sizing == Sizing {
+    width: Extent { least: 1, stretches: true },
+    height: Extent { least: 96, stretches: true },
+    aspect: Aspect { across: 1, down: 10_000 },
+  }
+}
+
+test "a shape has two terms in range" {
+  shape = each(
+    "16:",
+    ":9",
+    "0:9",
+    "16:0",
+    "10001:9",
+    "16:10001",
+    "16:9:4",
+    "1.5:1",
+    "16:9-4",
+    "4+16:9",
+    "+16:9",
+    "16:+9",
+  )
+  expect refusal("a h={shape}")
+    == "2: '{shape}' isn't a shape: write 16:9 or 16:9+96, with terms from 1 to 10,000"
+}
+
+test "a shape adds an ordinary number of pixels" {
+  plus = each("", "0", "-4", "+4", "4+4", "1000000001")
+  expect refusal("a h=16:9+{plus}")
+    == "2: '{plus}' isn't a number of pixels from 1 to 1,000,000,000"
+}
+
+test "a shape is a height like any other" {
+  about_height = "1: a needs '|' sides and h=N, or ':' sides and h>=N"
+  expect refusal("a h>=16:9", side: "|") == about_height
+  expect refusal("a h=16:9", side: ":") == about_height
+  expect refusal(each("a h=16:9 h=9", "a h=9 h=16:9")) == "2: a box can have only one height"
+  expect refusal("a w>=16:9 h=9") == "2: '16:9' isn't a number of pixels from 1 to 1,000,000,000"
+}
+
 test "a label has one name and no unknown words" {
   expect refusal("h=9") == "1: the box at column 1 has no name"
   expect refusal("top story h=9") == "2: a box can have only one name"

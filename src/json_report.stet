@@ -39,15 +39,26 @@ fn put_version(edit out: Encoder, version: Version) {
 fn put_node(edit out: Encoder, node: Node) {
   put_text(edit out, "kind", node.kind())
   if node.shape is :box(box) { put_text(edit out, "name", box.name) }
-  put_extent(edit out, "width", node.sizing.width)
+  put_int(edit out, extent_name("width", node.sizing.width), node.sizing.width.least)
   if node.sizing.max_width is some(most) { put_int(edit out, "max_width", most) }
-  put_extent(edit out, "height", node.sizing.height)
+  put_height(edit out, node)
   if node.shape is :group(_, parts) { put_objects(edit out, "parts", parts, put_part) }
 }
 
-fn put_extent(edit out: Encoder, name: Str, extent: Extent) {
-  prefix = if extent.stretches { "min_" } else { "" }
-  put_int(edit out, "{prefix}{name}", extent.least)
+fn extent_name(name: Str, extent: Extent) -> Text {
+  if extent.stretches { "min_{name}" } else { name }
+}
+
+fn put_height(edit out: Encoder, node: Node) {
+  height = node.sizing.height
+  out.add_name(extent_name("height", height))
+  if not node.has_aspect { return out.add_int(height.least) }
+  aspect = node.sizing.aspect else return out.add_null()
+  out.open_object()
+  put_int(edit out, "across", aspect.across)
+  put_int(edit out, "down", aspect.down)
+  put_int(edit out, "plus", height.least)
+  out.close_object()
 }
 
 fn put_part(edit out: Encoder, part: Part) {

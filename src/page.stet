@@ -205,7 +205,7 @@ pub fn Page.screen(self, width: Pixels) -> Screen {
   left = (width - page_width).ceil_div(2)
   placed = placement.place_page(root, layout.margin, page_width, left)
     else fail TooNarrow { width, layout: layout.name, needed: version.least_width() }
-  height = placement.page_height(root, layout.margin)
+  height = placement.page_height(root, layout.margin, page_width)
   Screen { width, height, layout: layout.name, placement: placed }
 }
 
@@ -228,7 +228,7 @@ spec fn Screen.shows(self, version: Version, width: Int) -> Bool {
   (left, right) = (spare - spare / 2 + margin, width - spare / 2 - margin)
   @width == width
     and @layout == layout.name
-    and @height == root.sizing.height.least + 2 * margin
+    and (root.has_aspect or @height == root.sizing.height.least + 2 * margin)
     and is_permutation(@placement.boxes.map(box => box.drawn), layout.boxes)
     and placement.is_sound(@placement)
     and placement.keeps_gap(@placement, layout.gap)

@@ -1,6 +1,7 @@
 // Turns rows and columns into pixel rectangles.
-import ./drawing { DrawnBox, Extent }
+import ./drawing { Aspect, DrawnBox, Extent }
 import ./geometry { Axis, Rect, Span }
+import ./heights
 import ./row_rules { edge, fills, row_count }
 import ./tracks
 import ./tree { Node, Part, boxes_in, boxes_in_part, is_spaced }
@@ -27,7 +28,11 @@ pub data Placement { boxes: List<PlacedBox> = [], rows: List<PlacedRow> = [] }
 pub fn least_width(root: Node, margin: Pixels) -> Int { root.sizing.width.least + 2 * margin }
 
 // A page scrolls, so it's only as tall as it has to be.
-pub fn page_height(root: Node, margin: Pixels) -> Int { root.sizing.height.least + 2 * margin }
+pub fn page_height(root: Node, margin: Pixels, width: Pixels) -> Int {
+  claim if not root.has_aspect { result == root.sizing.height.least + 2 * margin }
+
+  heights.least(root, width - 2 * margin) + 2 * margin
+}
 
 // The page is `width` pixels wide, and starts `left` pixels into the screen. Returns none if that's
 // too narrow.
@@ -40,7 +45,7 @@ pub fn place_page(root: Node, margin: Pixels, width: Pixels, left: Pixels = 0) -
         left + margin <= box.area.across.start
           and box.area.across.end <= left + width - margin
           and margin <= box.area.down.start
-          and box.area.down.end <= page_height(root, margin) - margin
+          and box.area.down.end <= page_height(root, margin, width) - margin
       }
   }
 
@@ -60,7 +65,7 @@ pub fn place_page(root: Node, margin: Pixels, width: Pixels, left: Pixels = 0) -
 
   place(root, Rect {
     across: Span { start: left + margin, end: left + width - margin },
-    down: Span { start: margin, end: page_height(root, margin) - margin },
+    down: Span { start: margin, end: page_height(root, margin, width) - margin },
   })
 }
 
@@ -94,8 +99,21 @@ spec fn are_spaced(boxes: [PlacedBox], gap: Int) -> Bool {
 spec fn has_its_size(box: PlacedBox) -> Bool {
   (sizing, width) = (box.drawn.sizing, box.area.across.end - box.area.across.start)
   suits(box.area.across, sizing.width)
-    and suits(box.area.down, sizing.height)
-    and if sizing.max_width is some(most) { width <= most }
+    and (if sizing.max_width is some(most) { width <= most })
+    and match sizing.aspect {
+      some(aspect) => has_its_shape(box, aspect)
+      none => suits(box.area.down, sizing.height)
+    }
+}
+
+// Without its added pixels, the box is the shortest that isn't flatter than its aspect. It can be
+// taller if it stretches.
+spec fn has_its_shape(box: PlacedBox, aspect: Aspect) -> Bool {
+  (area, height) = (box.area, box.drawn.sizing.height)
+  width = area.across.end - area.across.start
+  picture = area.down.end - area.down.start - height.least
+  picture * aspect.across >= width * aspect.down
+    and (height.stretches or (picture - 1) * aspect.across < width * aspect.down)
 }
 
 spec fn suits(span: Span, extent: Extent) -> Bool {
@@ -110,7 +128,7 @@ spec fn adds_up(row: PlacedRow) -> Bool {
 
 fn place(node: Node, area: Rect) -> Placement {
   proved require area.across.end - area.across.start >= node.sizing.width.least
-  proved require area.down.end - area.down.start >= node.sizing.height.least
+  proved require area.down.length() >= heights.least(node, area.across.length())
   claim is_sound(result)
   claim every box in result.boxes { area.covers(box.area) }
   claim result.boxes.map(box => box.drawn) == boxes_in(node)
@@ -129,14 +147,12 @@ fn place(node: Node, area: Rect) -> Placement {
 
 // A box that's smaller than its place sits at the top left.
 fn place_box(drawn: DrawnBox, area: Rect) -> PlacedBox {
-  width = drawn.sizing.width_in(area.across.length())
+  sizing = drawn.sizing
+  width = sizing.width_in(area.across.length())
+  height = if sizing.height.stretches { area.down.length() } else { sizing.height_for(width) }
   across = Span { ..area.across, end: area.across.start + width }
-  down = fit(drawn.sizing.height, area.down)
+  down = Span { ..area.down, end: area.down.start + height }
   PlacedBox { drawn, area: Rect { across, down } }
-}
-
-fn fit(extent: Extent, room: Span) -> Span {
-  if extent.stretches { room } else { Span { ..room, end: room.start + extent.least } }
 }
 
 fn place_group(axis: Axis, parts: [Part], area: Rect) -> Placement {
@@ -163,7 +179,12 @@ fn place_group(axis: Axis, parts: [Part], area: Rect) -> Placement {
   }
 
   room = area.span(axis)
-  sizes = tracks.share(parts.map(part => part.track), room.length())
+  asked = match axis {
+    :across => parts.map(part => part.track)
+    :down => heights.column_tracks(parts, area.across.length())
+  }
+
+  sizes = tracks.share(asked, room.length())
   prove every size in sizes { size >= 0 }
   var placement = Placement {}, start = room.start
   if axis is :across {

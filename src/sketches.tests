@@ -38,7 +38,7 @@ pub fn sketch(grid: Str) -> Text {
 pub fn draw(boxes: [DrawnBox]) -> Text {
   var sheet = List<List<u8>>()
   for box in boxes {
-    Sizing { width, height, max_width } = box.sizing
+    Sizing { width, height, max_width, .. } = box.sizing
     (left, right) = (box.area.across.start - 1, box.area.across.end - 2)
     (top, bottom) = (box.area.down.start - 1, box.area.down.end - 2)
     sheet.grow_to(bottom + 1, [])

@@ -1,20 +1,23 @@
 // Shares the pixels of a row or a column among the things in it.
 
+// Pixels. A column of tall shapes on a wide screen can need more than a Size holds.
+pub type Length = Int where it >= 0
+
 // What one box, group or gap asks of its row or column.
 pub data Track {
-  least: Size,
+  least: Length,
   // Tracks stretch in proportion to their weights. One that weighs nothing stays at `least`.
   weight: Size = 0,
   // The pixels that a stretching track gives out of its share, for the gap beside it. This is what
   // makes a box that's drawn over two others as wide as both of them and the gap between them.
   allowance: Size = 0,
-  most: Size? = none,
+  most: Length? = none,
   // Whether it takes the pixels that are left once the others are at their limits. It comes last.
   takes_rest: Bool = false,
 } where least <= (most else least)
 
 // Returns each track's size.
-pub fn share(tracks: [Track], total: Size) -> List<Int> {
+pub fn share(tracks: [Track], total: Length) -> List<Int> {
   require tracks.sum(track => track.least) <= total
   require tracks.sum(track => track.weight) > 0
   claim result.size == tracks.size and result.sum() == total
@@ -61,15 +64,15 @@ pub spec fn Track.accepts(self, size: Int) -> Bool {
 }
 
 // The most that a track's share can be, or none if there's no end to it.
-pub fn Track.limit(self) -> Size? {
+pub fn Track.limit(self) -> Length? {
   if @weight == 0 { @least } else { @most }
 }
 
-fn Track.limit_in(self, total: Size) -> Size { @limit() else total }
+fn Track.limit_in(self, total: Length) -> Length { @limit() else total }
 
 // The most that the tracks' shares can add up to, or none if there's no end to it.
-pub fn capacity(tracks: [Track]) -> Size? {
-  var most: Size = 0
+pub fn capacity(tracks: [Track]) -> Length? {
+  var most: Length = 0
   for track in tracks { most += try track.limit() }
   most
 }

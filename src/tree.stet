@@ -11,7 +11,17 @@ pub data Part { track: Track, content: Content }
 // A gap separates two nodes and never changes. A blank is empty space that stretches.
 pub type Content = node(Node) | gap | blank
 
-pub type Node { pub readonly sizing: Sizing, pub readonly shape: Shape }
+pub type Node {
+  pub readonly sizing: Sizing,
+  pub readonly shape: Shape,
+  // Whether a box in it has an aspect. If so, `sizing` has only the height that any width needs.
+  pub readonly has_aspect: Bool,
+}
+  claim @has_aspect == match @shape {
+    :box(box) => box.sizing.aspect is not none
+    :group(_, parts) => parts.any(part => part.has_aspect())
+  }
+
   // A node's least size is enough for everything in it.
   claim if @shape is :box(box) { @sizing == box.sizing }
   claim if @shape is :group(axis, parts) {
@@ -28,7 +38,9 @@ pub type Node { pub readonly sizing: Sizing, pub readonly shape: Shape }
       and (least == 0 or parts.any(part => part.least(axis.other()) == least))
   }
 
-pub fn Node.of_box(take box: DrawnBox) -> Node { Node { sizing: box.sizing, shape: :box(box) } }
+pub fn Node.of_box(take box: DrawnBox) -> Node {
+  Node { sizing: box.sizing, has_aspect: box.sizing.aspect is not none, shape: :box(box) }
+}
 
 pub fn Node.of_parts(axis: Axis, take parts: List<Part>) -> Node {
   require every part in parts { part.least(axis) <= part.track.least }
@@ -53,7 +65,7 @@ pub fn Node.of_parts(axis: Axis, take parts: List<Part>) -> Node {
     }
   }
 
-  Node { sizing, shape: :group(axis, parts) }
+  Node { sizing, has_aspect: parts.any(part => part.has_aspect()), shape: :group(axis, parts) }
 }
 
 // A row's height, or a column's width.
@@ -96,6 +108,8 @@ pub spec fn Part.asks_for_its_size(self, axis: Axis) -> Bool {
 fn Part.stretches(self, axis: Axis) -> Bool {
   @content is :node(node) and node.sizing.extent(axis).stretches
 }
+
+pub fn Part.has_aspect(self) -> Bool { @content is :node(node) and node.has_aspect }
 
 pub fn Node.kind(self) -> Str {
   match @shape {
