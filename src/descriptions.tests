@@ -1,6 +1,6 @@
 // Lays pages out again from their written descriptions alone, as README.md tells another program
 // to. The proofs would allow any description, and any sizes over the minimums.
-import json { Json }
+import json { Json, RawJson }
 import random
 import ./drawing { DrawnBox }
 import ./geometry { Axis, Rect, Span }
@@ -26,24 +26,36 @@ data Part is Json {
   width: Int? = none,
   min_width: Int? = none,
   max_width: Int? = none,
-  height: Int? = none,
-  min_height: Int? = none,
+  height: RawJson? = none,  // a number, a shape or null
+  min_height: RawJson? = none,
   size: Int = 0,
   share: Int = 0,
   parts: List<Part> = [],
 }
 
-fn Part.fixed(self, axis: Axis) -> Int? {
-  if axis is :across { @width } else { @height }
+data Shape is Json { across: Int, down: Int, plus: Int }
+
+type Height = pixels(Int) | shape(Shape) | auto
+
+fn Part.written_height(self) -> Height {
+  written = @height else @min_height else return :pixels(@size)
+  if written.text().to_int() is some(pixels) { return :pixels(pixels) }
+  if written.text() == "null" { return :auto }
+  :shape(written.decode<Shape>() catch _ { panic("any other height is a shape") })
+}
+
+fn Part.is_fixed(self, axis: Axis) -> Bool {
+  if axis is :across { @width is not none } else { @height is not none }
 }
 
 fn Part.least(self, axis: Axis) -> Int {
-  minimum = if axis is :across { @min_width } else { @min_height }
-  @fixed(axis) else minimum else @size
+  if axis is :across { return @width else @min_width else @size }
+  :pixels(pixels) = @written_height() else panic("the height has been worked out")
+  pixels
 }
 
 fn Part.most(self, axis: Axis) -> Int? {
-  if axis is :across { @max_width } else { none }
+  if @is_fixed(axis) { @least(axis) } else if axis is :across { @max_width } else { none }
 }
 
 // A box or a group that stretches pays for one gap out of its share.
@@ -104,6 +116,36 @@ fn ends_of(parts: [Part], axis: Axis, room: Span, gap: Int) -> List<Int> {
   ends
 }
 
+// The same part with a number for each height, once it's been given these pixels across.
+fn Part.settled(self, room: Span, gap: Int) -> Part {
+  var settled = copy self
+  if @kind == "row" {
+    edges = [room.start] + ends_of(@parts, :across, room, gap)
+    for at, edit part in settled.parts {
+      part = part.settled(Span { start: edges[at], end: edges[at + 1] }, gap)
+    }
+  } else {
+    settled.parts = @parts.map(part => part.settled(room, gap))
+  }
+
+  // A gap in a row has no height.
+  heights = settled.parts
+    .filter(part => @kind == "column" or part.kind != "gap")
+    .map(part => part.least(:down))
+  pixels = match @written_height() {
+    :pixels(_) => return settled
+    :auto => if @kind == "row" { heights.max() else 0 } else { heights.sum() }
+    :shape(shape) => {
+      width = min(room.length(), @most(:across) else room.length())
+      (width * shape.down + shape.across - 1) / shape.across + shape.plus
+    }
+  }
+
+  number = RawJson.read_json("{pixels}")
+  if @is_fixed(:down) { settled.height = number } else { settled.min_height = number }
+  settled
+}
+
 // The rectangles of the boxes and of the rows, each from the top left.
 data Rectangles { boxes: List<(Text, Rect)> = [], rows: List<Rect> = [] }
 
@@ -112,7 +154,7 @@ fn Rectangles.add(edit self, part: Part, room: Rect, gap: Int) {
     var area = room
     for axis in Axis.all {
       start = room.span(axis).start
-      if (part.fixed(axis) else part.most(axis)) is some(size) and size < room.span(axis).length() {
+      if part.most(axis) is some(size) and size < room.span(axis).length() {
         area = area.with_span(axis, Span { start, end: start + size })
       }
     }
@@ -148,17 +190,15 @@ test "a layout's description gives just the rectangles that are written" (seed: 
   // Minimums hold more of the parts on a screen that only just fits.
   for extra in [0, spare % 200, spare] {
     screen = compiled.screen(root.least(:across) + 2 * margin + extra)
-    expect screen.height == root.least(:down) + 2 * margin
-
     page_width = min(screen.width, max_width else screen.width)
     right = screen.width - (screen.width - page_width) / 2
-    room = Rect {
-      across: Span { start: right - page_width + margin, end: right - margin },
-      down: Span { start: margin, end: screen.height - margin },
-    }
+    across = Span { start: right - page_width + margin, end: right - margin }
+    settled = root.settled(across, gap)
+    expect screen.height == settled.least(:down) + 2 * margin
 
+    room = Rect { across, down: Span { start: margin, end: screen.height - margin } }
     var expected = Rectangles {}
-    expected.add(root, room, gap)
+    expected.add(settled, room, gap)
     expect screen.placement.boxes.map(box => (box.drawn.name, box.area)) == expected.boxes
     expect screen.placement.rows.map(row => row.area) == expected.rows
   }
@@ -176,7 +216,8 @@ fn expect_drawn_shares(group: Part, boxes: [DrawnBox]) {
     edges = inside.flat_map(box => [box.area.span(axis).start, box.area.span(axis).end]).sorted()
     drawn = edges[edges.size - 1] - edges[0] + Int(axis is :across)
     stretches = inside.any(box => box.sizing.extent(axis).stretches)
-    expect (part.fixed(axis) is none) == stretches
+    expect part.is_fixed(axis) != stretches
+    expect (part.written_height() is :pixels(_)) == inside.all(box => box.sizing.aspect is none)
     expect part.share == if stretches { drawn } else { 0 }
     expect_drawn_shares(part, inside)
   }
@@ -205,7 +246,7 @@ fn expect_maximums(group: Part) {
   }
 
   ends_with_rest = group.kind == "row" and group.max_width is not none
-  expect group.parts.find(Part { kind: "blank" })
+  expect group.parts.find_where(part => part.kind == "blank" and part.share == 0)
     == if ends_with_rest { group.parts.size - 1 } else { none }
 }
 
@@ -217,10 +258,15 @@ fn Part.lines(self, indent: Str, is_shared: Bool) -> List<Text> {
   var words: List<Text> = [@kind]
   if @name is some(name) { words.push(name) }
   if @kind != "blank" {
-    for (letter, axis) in [("w", Axis.across), ("h", Axis.down)] {
-      words.push("{letter}{if @fixed(axis) is none { ">=" } else { "=" }}{@least(axis)}")
-      if @most(axis) is some(most) { words.push("{letter}<={most}") }
+    words.push("w{if @is_fixed(:across) { "=" } else { ">=" }}{@least(:across)}")
+    if @max_width is some(most) { words.push("w<={most}") }
+    height = match @written_height() {
+      :pixels(pixels) => "{pixels}"
+      :shape(shape) => "{shape.across}:{shape.down}+{shape.plus}".trim_suffix("+0")
+      :auto => "auto"
     }
+
+    words.push("h{if @is_fixed(:down) { "=" } else { ">=" }}{height}")
   }
 
   if is_shared and @share > 0 { words.push("share={@share}") }

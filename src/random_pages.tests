@@ -1,6 +1,6 @@
 // Makes drawings with boxes of every shape, nested to any depth, and whole wireframes of them.
 import random
-import ./drawing { DrawnBox, Extent, Sizing }
+import ./drawing { Aspect, DrawnBox, Extent, Sizing }
 import ./geometry { Axis, Rect, Span }
 import ./sketches
 import ./wireframe { Layout, Wireframe }
@@ -48,6 +48,17 @@ pub fn random_sizing(edit rng: random.Rng, widens: Bool) -> Sizing {
 pub fn with_maximum(edit rng: random.Rng, sizing: Sizing) -> Sizing {
   if not sizing.width.stretches or rng.below(4) == 0 { return sizing }
   Sizing { ..sizing, max_width: sizing.width.least + rng.below(700) }
+}
+
+// The characters that a box needs for its sides and a shape such as h>=16:9+300.
+const shape_length = 13
+
+fn with_shape(edit rng: random.Rng, sizing: Sizing) -> Sizing {
+  Sizing {
+    ..sizing,
+    height: Extent { ..sizing.height, least: rng.below(2) * sizing.height.least },
+    aspect: Aspect { across: 1 + rng.below(20), down: 1 + rng.below(9) },
+  }
 }
 
 pub data RandomPage { text: Text, source: Wireframe }
@@ -103,6 +114,7 @@ fn random_boxes(
   if rng.below(3) == 0 { names.swap(rng.below(names.size), rng.below(names.size)) }
 
   has_maximums = rng.below(2) == 0
+  has_shapes = rng.below(2) == 0
   var boxes = List<DrawnBox>()
   for at, area in areas {
     widens = not has_fixed_widths or rng.below(2) == 0
@@ -112,6 +124,10 @@ fn random_boxes(
     // A maximum is written on a line of its own.
     if has_maximums and area.down.length() > least_length(:down) {
       sizing = with_maximum(edit rng, sizing)
+    }
+
+    if has_shapes and area.across.length() >= shape_length and rng.below(4) > 0 {
+      sizing = with_shape(edit rng, sizing)
     }
 
     boxes.push(DrawnBox { name: names[at], line, area, sizing })

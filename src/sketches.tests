@@ -1,7 +1,7 @@
 // Lets tests write a drawing in a few characters.
 import random
 import ./division
-import ./drawing { DrawnBox, Extent, Sizing }
+import ./drawing { Aspect, DrawnBox, Extent, Sizing }
 import ./geometry { Axis, Rect, Span }
 import ./outline { Line }
 
@@ -38,7 +38,7 @@ pub fn sketch(grid: Str) -> Text {
 pub fn draw(boxes: [DrawnBox]) -> Text {
   var sheet = List<List<u8>>()
   for box in boxes {
-    Sizing { width, height, max_width, .. } = box.sizing
+    Sizing { width, height, max_width, aspect } = box.sizing
     (left, right) = (box.area.across.start - 1, box.area.across.end - 2)
     (top, bottom) = (box.area.down.start - 1, box.area.down.end - 2)
     sheet.grow_to(bottom + 1, [])
@@ -54,7 +54,7 @@ pub fn draw(boxes: [DrawnBox]) -> Text {
       }
     }
 
-    var label: List<Text> = [box.name, "w{size_text(width)}", "h{size_text(height)}"]
+    var label: List<Text> = [box.name, "w{size_text(width)}", "h{size_text(height, aspect)}"]
     if max_width is some(most) { label.push("w<={most}") }
     for y, word in label {
       for x, byte in word.bytes { sheet[top + 1 + y][left + 1 + x] = byte }
@@ -64,7 +64,11 @@ pub fn draw(boxes: [DrawnBox]) -> Text {
   sheet.map(line => line.utf8_lossy() + "\n").join("")
 }
 
-fn size_text(extent: Extent) -> Text { "{if extent.stretches { ">=" } else { "=" }}{extent.least}" }
+fn size_text(extent: Extent, aspect: Aspect? = none) -> Text {
+  sign = if extent.stretches { ">=" } else { "=" }
+  terms = aspect else return "{sign}{extent.least}"
+  "{sign}{terms.across}:{terms.down}{if extent.least > 0 { "+{extent.least}" } else { "" }}"
+}
 
 table stroke(is_top_or_bottom: Bool, is_side: Bool, widens: Bool, lengthens: Bool) -> u8 {
   true  | true  | _     | _     => '+'

@@ -1,0 +1,90 @@
+import random
+import ./division
+import ./drawing { Aspect, DrawnBox, Extent, Sizing }
+import ./geometry { Rect, Span }
+import ./page
+import ./placement
+import ./random_pages { random_page }
+import ./wireframe
+
+const pages_per_seed = 10
+
+fn rectangles(screen: page.Screen) -> List<Rect> {
+  screen.placement.boxes.map(box => box.area) + screen.placement.rows.map(row => row.area)
+}
+
+test "a page is as if each shape's height were written as a number" (seed: u64, spare: u16) {
+  var rng = random.new(seed)
+  for _ in 0..pages_per_seed {
+    var source = random_page(edit rng).source
+    source.layouts.truncate(1)
+    shaped = page.compile(source)
+    width = shaped.versions[0].least_width() + [0, spare % 200, spare][rng.below(3)]
+    screen = shaped.screen(width)
+    for edit box in source.layouts[0].boxes {
+      aspect = box.sizing.aspect else continue
+      placed = screen.placement.boxes.first_where(each => each.drawn.name == box.name)
+        else panic("every box is placed")
+      scaled = placed.area.across.length() * aspect.down
+      box.sizing.height.least += scaled / aspect.across + Int(scaled % aspect.across > 0)
+      box.sizing.aspect = none
+    }
+
+    numbered = page.compile(source).screen(width)
+    expect rectangles(screen) == rectangles(numbered)
+    expect screen.height == numbered.height
+  }
+}
+
+test "shapes and maximums change no cut, no order and no width that's needed" (seed: u64) {
+  var rng = random.new(seed)
+  for _ in 0..pages_per_seed {
+    var source = random_page(edit rng).source
+    before = outline_of(source)
+    for edit layout in source.layouts {
+      layout.max_width = none
+      for edit box in layout.boxes {
+        box.sizing = Sizing { width: box.sizing.width, height: box.sizing.height }
+      }
+    }
+
+    expect outline_of(source) == before
+  }
+}
+
+// The reading order and each layout's cuts and least widths, or else what's wrong with the page.
+fn outline_of(source: wireframe.Wireframe) -> List<Text> {
+  compiled = page.compile(source) catch rejected {
+    return rejected.mistakes.map(mistake => mistake.message)
+  }
+
+  compiled.reading_order + compiled.versions.map(version => cuts_of(version.root))
+}
+
+fn cuts_of(node: Node) -> Text {
+  inside = match node.shape {
+    :box(box) => box.name
+    :group(_, parts) => parts
+      .filter_map(part => if part.content is :node(inner) { cuts_of(inner) } else { none })
+      .join(" ")
+  }
+
+  "{node.kind()} {node.sizing.width.least} ({inside})"
+}
+
+test "a column of the tallest shapes on the widest screen doesn't overflow" {
+  boxes = List.filled_by(8000, at => DrawnBox {
+    name: "box-{at}",
+    line: 3 * at,
+    area: Rect { across: Span { start: 0, end: 9 }, down: Span { start: 3 * at, end: 3 * at + 3 } },
+    sizing: Sizing {
+      width: Extent { least: 1, stretches: true },
+      height: Extent { least: 1_000_000_000, stretches: at % 2 == 0 },
+      aspect: Aspect { across: 1, down: 10_000 },
+    },
+  })
+
+  placed =
+    placement.place_page(division.divide(boxes, 0), 0, 1_000_000_000) else panic("the page fits")
+  expect placed.boxes.last()?.area.down.end == 8000 * 10_001_000_000_000
+}
