@@ -954,3 +954,103 @@ test "a row with a maximum ends with a blank, and a narrow box sits at the left"
     """
   expect_report(source, "--width 800 --width 1400", expected)
 }
+
+test "a centred box with a maximum stays centred, on a page with one" with scenarios {
+  source = """
+    layout desktop 600 gap=10 max=1201
+    +~~~~~~~~~~~~~~~~~~~~~~~~~~~~~~~~+
+    | masthead h=60                  |
+    +~~~~~~~~~~~~~~~~~~~~~~~~~~~~~~~~+
+         +~~~~~~~~~~~~~~~~~~~~~~+
+         | player w<=640 h=16:9 |
+         +~~~~~~~~~~~~~~~~~~~~~~+
+    """
+  expected = """
+    reading order
+      1. masthead
+      2. player
+
+    layout desktop 600 gap=10 margin=0 max=1201
+      column w>=1 h=auto
+        box masthead w>=1 h=60
+        row w>=1 h=auto
+          blank share=5
+          box player w>=1 w<=640 h=16:9 share=25
+          blank share=5
+
+    screen 600 x 310 (desktop)
+      box        x   y  width  height
+      masthead   0   0    600      60
+      player    87  70    425     240
+      row at 0,70: blank 87 + player 425 + blank 88 = 600
+
+    screen 1920 x 430 (desktop)
+      box         x   y  width  height
+      masthead  360   0   1201      60
+      player    640  70    640     360
+      row at 360,70: blank 280 + player 640 + blank 281 = 1201
+
+    """
+  expect_report(source, "--width 600 --width 1920", expected)
+}
+
+test "--json has shapes and maximums" with scenarios {
+  source = """
+    layout wide 400 gap=10 max=900
+    +~~~~~~~~~~~~~+ +---------+
+    : clip w<=480 : | logo    |
+    : h>=16:9+30  : | w=90    |
+    :             : | h=1:1   |
+    +~~~~~~~~~~~~~+ +---------+
+    """
+  expected = [
+    `{"reading_order":["clip","logo"],`,
+    `"layouts":[{"name":"wide","width":400,"gap":10,"margin":0,"max_width":900,`,
+    `"root":{"kind":"row","min_width":101,"max_width":580,"min_height":null,"parts":[`,
+    `{"kind":"box","name":"clip","min_width":1,"max_width":480,`,
+    `"min_height":{"across":16,"down":9,"plus":30},"share":16},`,
+    `{"kind":"gap","size":10},`,
+    `{"kind":"box","name":"logo","width":90,"height":{"across":1,"down":1,"plus":0}},`,
+    `{"kind":"blank"}]}}],`,
+    `"screens":[{"width":1000,"height":300,"layout":"wide","boxes":[`,
+    `{"name":"clip","x":50,"y":0,"width":480,"height":300},`,
+    `{"name":"logo","x":540,"y":0,"width":90,"height":90}],`,
+    `"rows":[`,
+    `{"x":50,"y":0,"width":900,"height":300,"parts":[`,
+    `{"kind":"box","name":"clip","width":480},`,
+    `{"kind":"gap","width":10},`,
+    `{"kind":"box","name":"logo","width":90},`,
+    `{"kind":"blank","width":320}]}]}]}`,
+  ]
+  expect_report(source, "--width 1000 --json", json.pretty(expected.join("")) + "\n")
+}
+
+test "a maximum under a box's minimum is refused, by the box's name" with scenarios {
+  source = """
+    layout phone 320
+    +~~~~~~~~~~~~~~~~~~~~~~~~~~~+
+    | lead w>=300 w<=200 h=16:9 |
+    +~~~~~~~~~~~~~~~~~~~~~~~~~~~+
+    """
+  expected = "stdin:2: lead has w<=200, which is under its w>=300\n"
+  with_tool(() => {
+    expect run_command("-", input: source) == CommandResult { exit_code: 1, stderr: expected }
+  })
+}
+
+test "a max under its layout's width is refused, at its line" with scenarios {
+  source = """
+    layout phone 320 max=600
+    +~~~~~~~~~~~~~+
+    | lead h=16:9 |
+    +~~~~~~~~~~~~~+
+    layout desktop 1024 max=1000
+    +~~~~~~~~~~~~~+
+    | lead h=16:9 |
+    +~~~~~~~~~~~~~+
+    """
+  expected = "stdin:5: layout desktop starts at 1024 px, but has max=1000\n"
+  with_tool(() => {
+    expect run_command("-", input: source) == CommandResult { exit_code: 1, stderr: expected }
+  })
+}

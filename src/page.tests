@@ -30,6 +30,19 @@ test "a page stops growing at its max, and is centred with an odd pixel on the l
   expect (across.start, across.end) == (start, end)
 }
 
+test "a centred box is centred on the screen, whatever pixels the page and its row leave" {
+  var source =
+    wireframe.parse("layout a 320 gap=7 max={each(900, 901)}\n{sketch(each("aaa/.B.", "aaa/.b."))}")
+  edit boxes = source.layouts[0].boxes
+  boxes[0].sizing.max_width = each(none, 50)
+  if boxes[1].sizing.width.stretches { boxes[1].sizing.max_width = each(none, 200, 201) }
+  page = compile(source)
+  for width in 320..1000 {
+    across = page.screen(width).placement.boxes[1].area.across
+    expect (across.start - (width - across.end)).abs() <= 1
+  }
+}
+
 test "different kinds of mistake are reported together" {
   expect mistakes_in("ABCD", "B/A/C") == [
     "7: layout desktop is missing the required box D",
