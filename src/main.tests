@@ -94,7 +94,13 @@ test "each width that's asked for gets its own layout" with scenarios {
   with_tool(() => {
     lines = run_command("home -w 1280 -w 375 -w 800").stdout.lines()
     expect lines.filter(line => line.starts_with("screen"))
-      == ["screen 1280 x 1038 (desktop)", "screen 375 x 768 (phone)", "screen 800 x 742 (tablet)"]
+      == ["screen 1280 x 1348 (desktop)", "screen 375 x 842 (phone)", "screen 800 x 808 (tablet)"]
+  })
+}
+
+test "the example's lead keeps its shape, and stops growing" with scenarios {
+  with_tool(() => {
+    expect run_command("home -w 2560").stdout.contains("  lead        664   112    916     612\n")
   })
 }
 
@@ -104,9 +110,9 @@ test "a mistake in the wireframe exits with 1, and writes no layout" with scenar
     expect run_command("-", input: swapped) == CommandResult {
       exit_code: 1,
       stderr: """
-        stdin:15: the layouts contradict each other on the reading order of sport, world
-          phone has sport left of world (line 15)
-          tablet has world left of sport (line 31)
+        stdin:16: the layouts contradict each other on the reading order of sport, world
+          phone has sport left of world (line 16)
+          tablet has world left of sport (line 33)
 
         """,
     }
@@ -140,7 +146,7 @@ test "a wrong command line or an unreadable file exits with 2" with scenarios {
 }
 
 test "a damaged wireframe is laid out or refused, and never panics" (edits: [(u16, u8); 2]) {
-  marks = ["", " ", "+", "-", "~", "|", ":", "\n", "#", "=", "9", "w", "天", "\u{301}"]
+  marks = ["", " ", "+", "-", "~", "|", ":", "\n", "#", "=", "<", "9", "w", "天", "\u{301}"]
   var characters = homepage.char_list().map(c => "{c}")
   for (position, mark) in edits {
     characters[Int(position) % characters.size] = marks[Int(mark) % marks.size]

@@ -45,6 +45,7 @@ def check(source, count, widths):
         for at, (left, top, right, bottom) in enumerate(edges):
             assert 0 <= left < right <= screen["width"] and 0 <= top < bottom <= screen["height"]
             assert all(r <= left or b <= top for _, _, r, b in edges[:at])
+    return report["screens"]
 
 
 phone = drawing("phone", 320, grid(1))
@@ -80,3 +81,27 @@ assert blamed(phone + stack("swapped", 1000, [COUNT - 1, 0])) == {"b0", f"b{COUN
 steps = [[200], [201]] + [[2 * n, 2 * n + 1] for n in range(40)] + [[200]]
 ring = [stack(f"step-{n}", 1000 + n, steps[n] + steps[n + 1]) for n in range(len(steps) - 1)]
 assert blamed("".join(ring) + stack("back", 2000, [201, 200])) == {"b200", "b201"}
+
+
+def label_row(labels):
+    """Draws boxes side by side, which stretch across. Each has its words on separate lines."""
+    edge = " ".join("+" + "~" * 24 + "+" for _ in labels)
+    lines = [" ".join(f"|{word:24}|" for word in words) for words in zip(*labels)]
+    return "\n".join([edge] + lines + [edge]) + "\n"
+
+
+# As the screen widens, these boxes leave their minimums and meet their maximums one by one.
+bounded = [(f"b{n}", f"w>={1 + n}", f"w<={2 + 2 * n}", "h=16:9+5") for n in range(COUNT)]
+source = "layout bounded 2100000 gap=3 max=9000001\n" + label_row(bounded)
+for screen in check(source, COUNT, [2_100_000, 3_000_000, 4_000_000, 1_000_000_000]):
+    for n, box in enumerate(screen["boxes"]):
+        assert 1 + n <= box["width"] <= 2 + 2 * n
+        assert box["height"] == -(-box["width"] * 9 // 16) + 5
+
+tallest = "".join(label_row([(f"b{n}", "h=1:10000+1000000000")]) for n in range(COUNT))
+[screen] = check("layout tall 1\n" + tallest, COUNT, [1_000_000_000])
+assert screen["height"] == COUNT * 10_001_000_000_000
+
+shaped = drawing("nested", 1000, nested).replace(":h>=9  ", ":h>=2:1")
+assert "2:1" in shaped
+check(shaped, len(nested), [1000, 1_000_000_000])
