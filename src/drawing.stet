@@ -42,8 +42,18 @@ pub fn Sizing.widest(self) -> Size? {
 // A box's width, in a place that's `room` pixels wide.
 pub fn Sizing.width_in(self, room: Size) -> Size { min(room, @widest() else room) }
 
+pub spec fn Sizing.is_tall_enough(self, width: Int, height: Int) -> Bool {
+  aspect = @aspect else return height >= @height.least
+  (height - @height.least) * aspect.across >= width * aspect.down
+}
+
 // The least height of a box that's `width` pixels wide.
 pub fn Sizing.height_for(self, width: Size) -> Int {
+  claim @is_tall_enough(width, result)
+  claim every height: Int {
+    if @is_tall_enough(width, height) { result <= height }
+  }
+
   aspect = @aspect else return @height.least
   (width * aspect.down).ceil_div(aspect.across) + @height.least
 }

@@ -205,8 +205,7 @@ pub fn Page.screen(self, width: Pixels) -> Screen {
   left = (width - page_width).ceil_div(2)
   placed = placement.place_page(root, layout.margin, page_width, left)
     else fail TooNarrow { width, layout: layout.name, needed: version.least_width() }
-  height = placement.page_height(root, layout.margin, page_width)
-  Screen { width, height, layout: layout.name, placement: placed }
+  Screen { width, height: placed.height, layout: layout.name, placement: placed.placement }
 }
 
 spec fn Page.is_for(self, version: Version, width: Int) -> Bool {

@@ -1,9 +1,9 @@
 // Turns rows and columns into pixel rectangles.
 import ./drawing { Aspect, DrawnBox, Extent }
 import ./geometry { Axis, Rect, Span }
-import ./heights
+import ./measure { Measure }
 import ./row_rules { edge, fills, row_count }
-import ./tracks
+import ./tracks { Track }
 import ./tree { Node, Part, boxes_in, boxes_in_part, is_spaced }
 import ./words { Pixels }
 
@@ -28,45 +28,45 @@ pub data Placement { boxes: List<PlacedBox> = [], rows: List<PlacedRow> = [] }
 pub fn least_width(root: Node, margin: Pixels) -> Int { root.sizing.width.least + 2 * margin }
 
 // A page scrolls, so it's only as tall as it has to be.
-pub fn page_height(root: Node, margin: Pixels, width: Pixels) -> Int {
-  claim if not root.has_aspect { result == root.sizing.height.least + 2 * margin }
-
-  heights.least(root, width - 2 * margin) + 2 * margin
-}
+pub data PlacedPage { height: Int, placement: Placement }
 
 // The page is `width` pixels wide, and starts `left` pixels into the screen. Returns none if that's
 // too narrow.
-pub fn place_page(root: Node, margin: Pixels, width: Pixels, left: Pixels = 0) -> Placement? {
+pub fn place_page(root: Node, margin: Pixels, width: Pixels, left: Pixels = 0) -> PlacedPage? {
   claim (result is none) == (width < least_width(root, margin))
-  claim if result is some(placement) {
+  claim if result is some(PlacedPage { height, placement }) {
     is_sound(placement)
+      and (root.has_aspect or height == root.sizing.height.least + 2 * margin)
       and placement.boxes.map(box => box.drawn) == boxes_in(root)
       and every box in placement.boxes {
         left + margin <= box.area.across.start
           and box.area.across.end <= left + width - margin
           and margin <= box.area.down.start
-          and box.area.down.end <= page_height(root, margin, width) - margin
+          and box.area.down.end <= height - margin
       }
   }
 
-  claim if result is some(placement) {
+  claim if result is some(page) {
     every gap: Pixels {
-      if is_spaced(root, gap) { keeps_gap(placement, gap) }
+      if is_spaced(root, gap) { keeps_gap(page.placement, gap) }
     }
   }
 
   // Each row and column gets all the pixels that it has room for, and each row is listed once.
-  claim if result is some(placement) {
-    fills(root, left + margin, left + width - margin, placement)
-      and placement.rows.size == row_count(root)
+  claim if result is some(page) {
+    fills(root, left + margin, left + width - margin, page.placement)
+      and page.placement.rows.size == row_count(root)
   }
 
   if width < least_width(root, margin) { return none }
 
-  place(root, Rect {
+  measured = measure.of_node(root, width - 2 * margin)
+  placement = place(root, measured, Rect {
     across: Span { start: left + margin, end: left + width - margin },
-    down: Span { start: margin, end: page_height(root, margin, width) - margin },
+    down: Span { start: margin, end: margin + measured.height },
   })
+
+  PlacedPage { height: measured.height + 2 * margin, placement }
 }
 
 pub spec fn is_sound(placement: Placement) -> Bool {
@@ -126,9 +126,13 @@ spec fn adds_up(row: PlacedRow) -> Bool {
     and row.pieces.all(piece => piece.width >= 0)
 }
 
-fn place(node: Node, area: Rect) -> Placement {
-  proved require area.across.end - area.across.start >= node.sizing.width.least
-  proved require area.down.length() >= heights.least(node, area.across.length())
+spec fn has_room(area: Rect, measured: Measure) -> Bool {
+  area.across.end - area.across.start == measured.width
+    and area.down.end - area.down.start >= measured.height
+}
+
+fn place(node: Node, measured: Measure, area: Rect) -> Placement {
+  proved require measure.is_of(measured, node) and has_room(area, measured)
   claim is_sound(result)
   claim every box in result.boxes { area.covers(box.area) }
   claim result.boxes.map(box => box.drawn) == boxes_in(node)
@@ -141,7 +145,7 @@ fn place(node: Node, area: Rect) -> Placement {
 
   match node.shape {
     :box(drawn) => Placement { boxes: [place_box(drawn, area)] }
-    :group(axis, parts) => place_group(axis, parts, area)
+    :group(axis, parts) => place_group(axis, parts, measured, area)
   }
 }
 
@@ -155,12 +159,8 @@ fn place_box(drawn: DrawnBox, area: Rect) -> PlacedBox {
   PlacedBox { drawn, area: Rect { across, down } }
 }
 
-fn place_group(axis: Axis, parts: [Part], area: Rect) -> Placement {
-  proved require every part in parts {
-    part.least(axis) <= part.track.least
-      and part.least(axis.other()) <= area.span(axis.other()).end - area.span(axis.other()).start
-  }
-
+fn place_group(axis: Axis, parts: [Part], measured: Measure, area: Rect) -> Placement {
+  proved require measure.is_of_group(measured, axis, parts) and has_room(area, measured)
   proved require parts.all(part => part.asks_for_its_size(axis))
   claim is_sound(result)
   claim every box in result.boxes { area.covers(box.area) }
@@ -179,12 +179,7 @@ fn place_group(axis: Axis, parts: [Part], area: Rect) -> Placement {
   }
 
   room = area.span(axis)
-  asked = match axis {
-    :across => parts.map(part => part.track)
-    :down => heights.column_tracks(parts, area.across.length())
-  }
-
-  sizes = tracks.share(asked, room.length())
+  sizes = sizes_of(axis, parts, measured, area)
   prove every size in sizes { size >= 0 }
   var placement = Placement {}, start = room.start
   if axis is :across {
@@ -239,7 +234,9 @@ fn place_group(axis: Axis, parts: [Part], area: Rect) -> Placement {
     }
 
     span = Span { start, end: start + sizes[at] }
-    if part.content is :node(node) { placement.append(place(node, area.with_span(axis, span))) }
+    if part.content is :node(node) {
+      placement.append(place(node, measured.parts[at], area.with_span(axis, span)))
+    }
 
     start = span.end
   }
@@ -247,6 +244,25 @@ fn place_group(axis: Axis, parts: [Part], area: Rect) -> Placement {
   prove every row in own_rows { row_rules.agrees_with(row, placement.boxes) }
   prove every row in placement.rows { row_rules.agrees_with(row, placement.boxes) }
   placement
+}
+
+// Each part's length. A row's widths are settled already. A column shares its height as if each
+// shape's had been written as a number.
+fn sizes_of(axis: Axis, parts: [Part], measured: Measure, area: Rect) -> List<Int> {
+  proved require measure.is_of_group(measured, axis, parts) and has_room(area, measured)
+  claim result.size == parts.size and result.sum() == area.span(axis).end - area.span(axis).start
+  claim every at, part in parts {
+    match axis {
+      :across => result[at] == measured.parts[at].width and part.track.accepts(result[at])
+      :down => result[at] >= measured.parts[at].height
+        and (part.content is :node(_) or result[at] >= part.track.least)
+    }
+  }
+
+  if axis is :across { return measured.parts.map(inner => Int(inner.width)) }
+  asked =
+    List.filled_by(parts.size, at => Track { ..parts[at].track, least: measured.parts[at].height })
+  tracks.share(asked, area.down.length())
 }
 
 fn Placement.append(edit self, take other: Placement) {

@@ -3,7 +3,7 @@ import ./sketches { random_grid, sketched_boxes }
 
 // The gap is 10, and the margin is 5.
 fn placed(grid: Str, width: Pixels) -> Placement? {
-  place_page(division.divide(sketched_boxes(grid), 10), 5, width)
+  place_page(division.divide(sketched_boxes(grid), 10), 5, width)?.placement
 }
 
 fn rectangles(grid: Str, width: Pixels) -> List<Text> {
@@ -51,7 +51,8 @@ test "a screen one pixel too narrow is refused" {
 test "any drawing that can be cut is placed as it was drawn" (seed: u64, spare: u16) {
   drawn = sketched_boxes(random_grid(seed))
   root = division.divide(drawn, 10)
-  placement = place_page(root, 5, least_width(root, 5) + spare) else panic("the page fits")
+  placement =
+    place_page(root, 5, least_width(root, 5) + spare)?.placement else panic("the page fits")
   expect placement.boxes.map(box => box.drawn).sorted_by(box => box.name[..])
     == drawn.sorted_by(box => box.name[..])
 

@@ -41,7 +41,7 @@ fn screen_width(boxes: [DrawnBox], spare: u16) -> Int {
 fn boxes_on_screen(boxes: [DrawnBox], spare: u16) -> List<PlacedBox> {
   placed = placement.place_page(division.divide(boxes, 10), 5, screen_width(boxes, spare))
     else panic("the page fits")
-  placed.boxes
+  placed.placement.boxes
 }
 
 // Whether the row is below all that's drawn above it, and above all that's drawn below it.

@@ -78,7 +78,7 @@ fn on_screen(boxes: [DrawnBox], spare: Int) -> List<PlacedBox> {
   root = division.divide([masthead] + boxes, 10)
   placed = placement.place_page(root, 5, placement.least_width(root, 5) + spare)
     else panic("the page fits")
-  placed.boxes
+  placed.placement.boxes
 }
 
 fn expect_same_edges(boxes: [DrawnBox], spare: Int) {
@@ -160,7 +160,7 @@ fn edges_of(grid: Str, width: Int, widths: [(Str, Size)] = []) -> List<(Int, Int
 
 fn edges_among(boxes: [DrawnBox], width: Int) -> List<(Int, Int)> {
   placed = placement.place_page(division.divide(boxes, 10), 0, width) else panic("the page fits")
-  placed.boxes
+  placed.placement.boxes
     .filter(box => box.drawn.name is "a" | "c")
     .map(box => (box.area.across.start, box.area.across.end))
 }

@@ -70,6 +70,9 @@ pub fn Node.of_parts(axis: Axis, take parts: List<Part>) -> Node {
 
 // A row's height, or a column's width.
 fn thickness(parts: [Part], axis: Axis) -> Extent {
+  claim every part in parts { part.least(axis) <= result.least }
+  claim result.least == 0 or parts.any(part => part.least(axis) == result.least)
+
   var least: Size = 0
   for part in parts { least = max(least, part.least(axis)) }
   Extent { least, stretches: parts.any(part => part.stretches(axis)) }

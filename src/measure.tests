@@ -86,5 +86,5 @@ test "a column of the tallest shapes on the widest screen doesn't overflow" {
 
   placed =
     placement.place_page(division.divide(boxes, 0), 0, 1_000_000_000) else panic("the page fits")
-  expect placed.boxes.last()?.area.down.end == 8000 * 10_001_000_000_000
+  expect placed.placement.boxes.last()?.area.down.end == 8000 * 10_001_000_000_000
 }
