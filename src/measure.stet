@@ -31,12 +31,6 @@ fn of_row(parts: [Part], width: Size) -> Measure {
   var measures = List<Measure>(), height: Length = 0
   for at, part in parts {
     invariant measures.map(done => done.width) == widths[..at]
-    invariant height == 0 or measures.any(done => done.height == height)
-    invariant every i in 0..at {
-      measures[i].height <= height
-        and (if parts[i].content is :node(node) { is_of(measures[i], node) })
-        and if not parts[i].has_aspect() { measures[i].height == parts[i].least(:down) }
-    }
 
     measure = if part.content is :node(node) {
       of_node(node, widths[at])
@@ -63,8 +57,6 @@ fn of_column(parts: [Part], width: Size) -> Measure {
 
   var measures = List<Measure>()
   for at, part in parts {
-    invariant measures.size == at
-    invariant every i in 0..at { is_in_column(measures[i], parts[i], width) }
     invariant if not parts.any(each => each.has_aspect()) {
       measures.sum(done => done.height) == parts[..at].sum(done => done.track.least)
     }

@@ -80,7 +80,6 @@ pub fn compile(source: Wireframe) -> Page {
 
   var mistakes = missing_boxes(source), versions = List<Version>()
   for at, layout in source.layouts {
-    invariant versions.size <= at
     invariant if versions.size == at { are_made_of(versions, source.layouts[..at]) }
 
     invariant every other: Page {

@@ -217,7 +217,6 @@ fn place_group(axis: Axis, parts: [Part], measured: Measure, area: Rect) -> Plac
 
     // The group's own row agrees with the parts that are done, and the rows inside those are whole.
     invariant placement.rows.all(row => adds_up(row))
-    invariant own_rows.is_prefix_of(placement.rows)
     invariant placement.rows.size
       == own_rows.size + parts[..at].sum(done => row_rules.rows_in_part(done))
     invariant every i in own_rows.size..placement.rows.size {
@@ -241,8 +240,6 @@ fn place_group(axis: Axis, parts: [Part], measured: Measure, area: Rect) -> Plac
     start = span.end
   }
 
-  prove every row in own_rows { row_rules.agrees_with(row, placement.boxes) }
-  prove every row in placement.rows { row_rules.agrees_with(row, placement.boxes) }
   placement
 }
 

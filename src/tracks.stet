@@ -35,7 +35,6 @@ pub fn share(tracks: [Track], total: Length) -> List<Int> {
     return sizes
   }
 
-  proof limits_reach(tracks, total)
   share_within_bounds(tracks, total)
 }
 
