@@ -1,10 +1,12 @@
 # Notes
 
 ## Open questions
-- **What does a row of fixed boxes with a drawn blank, such as a centred advert, add to its column's
-  maximum?** A fixed part counts as its width, but a row with a drawn blank has no maximum. Here it
-  counts as its width, since it's described as fixed (`row w=970`). So an advert doesn't stop a column
-  of stories from having a maximum, and it's centred in what that column gets.
+- **Where do the pixels that twins free go, if the part that should get them is at its maximum?** The
+  ticket gives them to the first stretching part that isn't a twin, which can break rule 12: on a
+  screen of 1001, the example's `most-read w<=280` would be 281 wide. Here rule 12 wins. That part
+  takes what fits, and the rest go to the next such part, and at last to a blank with no share. If the
+  row doesn't end with one, it's straight after the last twin, and is listed only on screens where it
+  has pixels. A group is held at its maximum as a box is, though rule 12 names only boxes and pages.
 
 ## Rules that must always hold
 1. Boxes never overlap, and never leave the screen.
@@ -27,6 +29,7 @@
 11. On every screen, a box with a shape has exactly the height that its width gives, or at least that
     with `:` sides.
 12. No box or page is wider than its maximum.
+13. Twins are exactly equally wide on every screen.
 
 ## Other rules
 - A drawing that straight cuts can't divide, such as a pinwheel, is an error that names its boxes.
