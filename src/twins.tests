@@ -1,0 +1,64 @@
+import ./drawing { Aspect, DrawnBox, Extent, Sizing }
+import ./geometry { Rect, Span }
+import ./tracks { Track }
+import ./tree { Node }
+
+const square = Aspect { across: 1, down: 1 }
+
+fn story(weight: Size, least: Size = 1, most: Size? = none, aspect: Aspect? = none) -> Part {
+  sizing = Sizing {
+    width: Extent { least, stretches: weight > 0 },
+    height: Extent { least: 10, stretches: false },
+    max_width: most,
+    aspect,
+  }
+
+  side = Span { start: 0, end: 9 }
+  box = DrawnBox { name: "story", line: 1, area: Rect { across: side, down: side }, sizing }
+  Part { track: Track { least, weight, most }, content: :node(Node.of_box(box)) }
+}
+
+fn picture(weight: Size, least: Size = 1, most: Size? = none) -> Part {
+  story(weight, least, most, square)
+}
+
+fn drawn_blank() -> Part {
+  Part { track: Track { least: 0, weight: 5 }, content: :blank }
+}
+
+fn rest_blank() -> Part {
+  Part { track: Track { least: 0, takes_rest: true }, content: :blank }
+}
+
+test "twins can have different shapes, and needn't be neighbours" {
+  wide = story(5, aspect: Aspect { across: 16, down: 9 })
+  expect find([picture(5), picture(6), story(5), wide]) == [true, false, false, true]
+}
+
+test "a twin needs a shape, and the same share and limits as another" {
+  other = each(story(5), picture(6), picture(5, least: 2), picture(5, most: 900), drawn_blank())
+  expect find([picture(5), other]) == [false, false]
+}
+
+test "fixed pictures aren't twins" {
+  expect find([picture(0, least: 90), picture(0, least: 90)]) == [false, false]
+}
+
+test "each set of twins is as wide as its narrowest" {
+  parts = [picture(5), picture(7), picture(5), picture(7), picture(5), rest_blank()]
+  expect equalize(parts, [51, 70, 50, 71, 51, 0]) == [50, 70, 50, 70, 50, 3]
+}
+
+test "the first stretching part that isn't a twin gets all the freed pixels" {
+  first = each(story(5), picture(6), drawn_blank())
+  parts = [story(0, least: 90), picture(5), first, picture(5), picture(5), story(5)]
+  expect equalize(parts, [90, 50, 60, 51, 51, 50]) == [90, 50, 62, 50, 50, 50]
+}
+
+test "a part takes only the pixels that fit under its maximum, and passes the others on" {
+  three = List.filled(3, picture(5, most: 99))
+  parts = three + [story(5, most: 52), story(5, most: 60), rest_blank()]
+  expect equalize(parts, [50, 51, 51, 50, 59, 0]) == [50, 50, 50, 52, 59, 0]
+  expect equalize(parts, [50, 51, 51, 51, 59, 0]) == [50, 50, 50, 52, 60, 0]
+  expect equalize(parts, [50, 51, 51, 52, 59, 0]) == [50, 50, 50, 52, 60, 1]
+}
