@@ -31,6 +31,7 @@ data Part is Json {
   size: Int = 0,
   share: Int = 0,
   parts: List<Part> = [],
+  ends: List<Int> = [],  // where a row's parts end, once it's settled
 }
 
 data Shape is Json { across: Int, down: Int, plus: Int }
@@ -101,26 +102,63 @@ fn final_rate(parts: [Part], axis: Axis, room: Int, gap: Int) -> Rate? {
   if rate.shares > 0 { rate } else { none }
 }
 
-// Where each part ends.
-fn ends_of(parts: [Part], axis: Axis, room: Span, gap: Int) -> List<Int> {
+// Where each part ends, before twins are made equal.
+fn shared_ends(parts: [Part], axis: Axis, room: Span, gap: Int) -> List<Int> {
   rate = final_rate(parts, axis, room.length(), gap)
     else Rate { pixels: room.length() + gap, shares: 1 }
   var ends = List.filled_by(parts.size, at => {
     room.start + parts[..at + 1].sum(part => part.size_at(rate, axis, gap)) / rate.shares
   })
 
-  if parts.last() is some(last) and last.kind == "blank" and last.share == 0 {
+  if parts.last() is some(last) and last.is_blank_with_no_share() {
     ends[parts.size - 1] = room.end
   }
 
   ends
 }
 
+fn Part.has_shape(self) -> Bool {
+  @written_height() is :shape(_) or @parts.any(part => part.has_shape())
+}
+
+fn Part.is_like(self, other: Part) -> Bool {
+  @min_width is not none
+    and @has_shape()
+    and other.has_shape()
+    and (@share, @min_width, @max_width) == (other.share, other.min_width, other.max_width)
+}
+
+fn Part.is_twin_in(self, row: [Part]) -> Bool { row.count(other => @is_like(other)) > 1 }
+
+fn Part.is_blank_with_no_share(self) -> Bool { @kind == "blank" and @share == 0 }
+
+// The widths of a row's parts. Twins give up their extra pixels one at a time.
+fn widths_of(row: [Part], room: Span, gap: Int) -> List<Int> {
+  edges = [room.start] + shared_ends(row, :across, room, gap)
+  var widths = List.filled_by(row.size, at => edges[at + 1] - edges[at])
+  places = List.filled_by(row.size, at => at)
+  for twin in places {
+    while places.any(at => row[at].is_like(row[twin]) and widths[at] < widths[twin]) {
+      taker = places.find_where(at => {
+        row[at].share > 0 and not row[at].is_twin_in(row) and row[at].max_width != widths[at]
+      })
+
+      blank = row.find_where(part => part.is_blank_with_no_share())
+      widths[taker else blank else panic("a blank takes what no other part can")] += 1
+      widths[twin] -= 1
+    }
+  }
+
+  widths
+}
+
 // The same part with a number for each height, once it's been given these pixels across.
 fn Part.settled(self, room: Span, gap: Int) -> Part {
   var settled = copy self
   if @kind == "row" {
-    edges = [room.start] + ends_of(@parts, :across, room, gap)
+    widths = widths_of(@parts, room, gap)
+    settled.ends = List.filled_by(widths.size, at => room.start + widths[..at + 1].sum())
+    edges = [room.start] + settled.ends
     for at, edit part in settled.parts {
       part = part.settled(Span { start: edges[at], end: edges[at + 1] }, gap)
     }
@@ -165,7 +203,8 @@ fn Rectangles.add(edit self, part: Part, room: Rect, gap: Int) {
     if axis is :across { @rows.push(room) }
 
     var start = room.span(axis).start
-    for at, end in ends_of(part.parts, axis, room.span(axis), gap) {
+    ends = if axis is :across { part.ends } else { shared_ends(part.parts, axis, room.down, gap) }
+    for at, end in ends {
       @add(part.parts[at], room.with_span(axis, Span { start, end }), gap)
       start = end
     }
@@ -229,6 +268,7 @@ test "whatever holds a stretching box has a share, which is its drawn size" (see
 }
 
 // Expects each group's maximum to follow from its parts', and a row with one to end with a blank.
+// The only other blank with no share is the one after twins.
 fn expect_maximums(group: Part) {
   if group.parts.is_empty() { return }
   for part in group.parts { expect_maximums(part) }
@@ -245,9 +285,20 @@ fn expect_maximums(group: Part) {
     expect group.max_width == widths.max()
   }
 
-  ends_with_rest = group.kind == "row" and group.max_width is not none
-  expect group.parts.find_where(part => part.kind == "blank" and part.share == 0)
-    == if ends_with_rest { group.parts.size - 1 } else { none }
+  expect group.parts.find_where(part => part.is_blank_with_no_share()) == place_of_blank(group)
+  expect group.parts.count(part => part.is_blank_with_no_share()) <= 1
+}
+
+// Where the group should have a blank with no share.
+fn place_of_blank(group: Part) -> Int? {
+  parts = group.parts
+  if group.kind != "row" { return none }
+  if group.max_width is not none { return parts.size - 1 }
+  if parts.any(part => part.share > 0 and part.max_width is none and not part.is_twin_in(parts)) {
+    return none
+  }
+
+  (try parts.find_last_where(part => part.is_twin_in(parts))) + 1
 }
 
 test "a group's maximum comes from its parts'" (seed: u64) {
@@ -271,12 +322,11 @@ fn Part.lines(self, indent: Str, is_shared: Bool) -> List<Text> {
 
   if is_shared and @share > 0 { words.push("share={@share}") }
 
-  // The text leaves out gaps, and a last blank that takes all the spare pixels.
+  // The text leaves out gaps, a blank with no share, and a last one that takes all the spare
+  // pixels.
   has_shares = @parts.count(part => part.share > 0) > 1
-  var shown = @parts.filter(part => part.kind != "gap")
-  if shown.last() is some(last) and last.kind == "blank" and (not has_shares or last.share == 0) {
-    shown.pop()
-  }
+  var shown = @parts.filter(part => part.kind != "gap" and not part.is_blank_with_no_share())
+  if shown.last() is some(last) and last.kind == "blank" and not has_shares { shown.pop() }
 
   [indent + words.join(" ")] + shown.flat_map(part => part.lines(indent + "  ", has_shares))
 }

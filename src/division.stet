@@ -3,6 +3,7 @@ import ./drawing { DrawnBox }
 import ./geometry { Axis, Rect, Span }
 import ./tracks { Track }
 import ./tree { Node, Part, boxes_in, boxes_in_part, is_spaced }
+import ./twins
 import ./words { Pixels }
 
 // Boxes that no straight cut can separate, as in a pinwheel.
@@ -216,10 +217,16 @@ fn group(bands: [Band], blanks: [Int], region: Rect, axis: Axis, gap: Pixels) ->
   if parts.all(part => part.track.weight == 0) {
     parts.push(blank(1))
   } else if axis is :across and tree.row_maximum(parts) is not none {
-    parts.push(Part { track: Track { least: 0, takes_rest: true }, content: :blank })
+    parts.push(rest_blank())
+  } else if axis is :across and twins.place_for_blank(parts) is some(at) {
+    parts.insert(at, rest_blank())
   }
 
   Node.of_parts(axis, parts)
 }
 
 fn blank(weight: Size) -> Part { Part { track: Track { least: 0, weight }, content: :blank } }
+
+fn rest_blank() -> Part {
+  Part { track: Track { least: 0, takes_rest: true }, content: :blank }
+}

@@ -94,7 +94,7 @@ test "each width that's asked for gets its own layout" with scenarios {
   with_tool(() => {
     lines = run_command("home -w 1280 -w 375 -w 800").stdout.lines()
     expect lines.filter(line => line.starts_with("screen"))
-      == ["screen 1280 x 1348 (desktop)", "screen 375 x 842 (phone)", "screen 800 x 808 (tablet)"]
+      == ["screen 1280 x 1348 (desktop)", "screen 375 x 841 (phone)", "screen 800 x 808 (tablet)"]
   })
 }
 
@@ -805,17 +805,17 @@ test "a shape's height follows the box's width" with scenarios {
       sport   164  283    148      99
       thumb     8  439    100      57
       teaser  116  439    196      57
-      row at 8,283: world 148 + gap 8 + sport 148 = 304
+      row at 8,283: world 148 + gap 8 + sport 148 + blank 0 = 304
       row at 8,439: thumb 100 + gap 8 + teaser 196 = 304
 
     screen 375 x 562 (phone)
       box       x    y  width  height
       lead      8    8    359     298
       world     8  314    175     175
-      sport   191  314    176     118
+      sport   191  314    175     117
       thumb     8  497    100      57
       teaser  116  497    251      57
-      row at 8,314: world 175 + gap 8 + sport 176 = 359
+      row at 8,314: world 175 + gap 8 + sport 175 + blank 1 = 359
       row at 8,497: thumb 100 + gap 8 + teaser 251 = 359
 
     """
@@ -873,7 +873,7 @@ test "shapes stop growing with the page, and stretch beside a taller sidebar" wi
       most-read  700  180    300     600
       advert      27  796    970     250
       row at 24,24: group 660 + gap 16 + group 300 = 976
-      row at 24,508: world 322 + gap 16 + sport 322 = 660
+      row at 24,508: world 322 + gap 16 + sport 322 + blank 0 = 660
       row at 24,796: blank 3 + advert 970 + blank 3 = 976
 
     screen 1281 x 1260 (desktop)
@@ -885,7 +885,7 @@ test "shapes stop growing with the page, and stretch beside a taller sidebar" wi
       most-read  957  180    300     790
       advert     156  986    970     250
       row at 25,24: group 916 + gap 16 + group 300 = 1232
-      row at 25,652: world 450 + gap 16 + sport 450 = 916
+      row at 25,652: world 450 + gap 16 + sport 450 + blank 0 = 916
       row at 25,986: blank 131 + advert 970 + blank 131 = 1232
 
     screen 2560 x 1260 (desktop)
@@ -897,7 +897,7 @@ test "shapes stop growing with the page, and stretch beside a taller sidebar" wi
       most-read  1596  180    300     790
       advert      795  986    970     250
       row at 664,24: group 916 + gap 16 + group 300 = 1232
-      row at 664,652: world 450 + gap 16 + sport 450 = 916
+      row at 664,652: world 450 + gap 16 + sport 450 + blank 0 = 916
       row at 664,986: blank 131 + advert 970 + blank 131 = 1232
 
     """

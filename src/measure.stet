@@ -2,6 +2,7 @@
 import ./geometry { Axis }
 import ./tracks { Length }
 import ./tree { Node, Part }
+import ./twins
 
 // The width that something is given, and the least height that it needs with that. A group has a
 // Measure for each of its parts.
@@ -27,7 +28,7 @@ fn of_row(parts: [Part], width: Size) -> Measure {
     if not part.has_aspect() { result.parts[at].height == part.least(:down) }
   }
 
-  widths = tracks.share(parts.map(part => part.track), width)
+  widths = twins.equalize(parts, tracks.share(parts.map(part => part.track), width))
   var measures = List<Measure>(), height: Length = 0
   for at, part in parts {
     invariant measures.map(done => done.width) == widths[..at]

@@ -12,7 +12,7 @@ pub data Track {
   // makes a box that's drawn over two others as wide as both of them and the gap between them.
   allowance: Size = 0,
   most: Length? = none,
-  // Whether it takes the pixels that are left once the others are at their limits. It comes last.
+  // Whether it takes the pixels that no other can. If they all have limits, it comes last.
   takes_rest: Bool = false,
 } where least <= (most else least) and (weight == 0 or not takes_rest)
 

@@ -23,6 +23,17 @@ fn find(parts: [Part]) -> List<Bool> {
   parts.map(part => likeness(part) is some(key) and counts[key] > 1)
 }
 
+// Where a row needs a blank for the pixels that its twins free, if nothing else is sure to have
+// room.
+pub fn place_for_blank(parts: [Part]) -> Int? {
+  is_twin = find(parts)
+  for at, part in parts {
+    if not is_twin[at] and part.track.limit() is none { return none }
+  }
+
+  (try is_twin.find_last_where(each => each)) + 1
+}
+
 // Takes a row's widths as they were shared out, and returns them with each set of twins equal.
 pub fn equalize(parts: [Part], shared: [Int]) -> List<Int> {
   var widths = narrowed(parts, shared), freed = shared.sum() - widths.sum()
