@@ -156,7 +156,12 @@ fn widths_of(row: [Part], room: Span, gap: Int) -> List<Int> {
 fn Part.settled(self, room: Span, gap: Int) -> Part {
   var settled = copy self
   if @kind == "row" {
-    widths = widths_of(@parts, room, gap)
+    if not @parts.any(part => part.is_blank_with_no_share())
+        and @parts.find_last_where(part => part.is_twin_in(@parts)) is some(last) {
+      settled.parts.insert(last + 1, Part { kind: "blank" })  // for pixels that fit nowhere else
+    }
+
+    widths = widths_of(settled.parts, room, gap)
     settled.ends = List.filled_by(widths.size, at => room.start + widths[..at + 1].sum())
     edges = [room.start] + settled.ends
     for at, edit part in settled.parts {
@@ -294,9 +299,7 @@ fn place_of_blank(group: Part) -> Int? {
   parts = group.parts
   if group.kind != "row" { return none }
   if group.max_width is not none { return parts.size - 1 }
-  if parts.any(part => part.share > 0 and part.max_width is none and not part.is_twin_in(parts)) {
-    return none
-  }
+  if parts.any(part => part.share > 0 and not part.is_twin_in(parts)) { return none }
 
   (try parts.find_last_where(part => part.is_twin_in(parts))) + 1
 }

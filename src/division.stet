@@ -2,7 +2,7 @@
 import ./drawing { DrawnBox }
 import ./geometry { Axis, Rect, Span }
 import ./tracks { Track }
-import ./tree { Node, Part, boxes_in, boxes_in_part, is_spaced }
+import ./tree { Content, Node, Part, boxes_in, boxes_in_part, is_spaced }
 import ./twins
 import ./words { Pixels }
 
@@ -217,9 +217,9 @@ fn group(bands: [Band], blanks: [Int], region: Rect, axis: Axis, gap: Pixels) ->
   if parts.all(part => part.track.weight == 0) {
     parts.push(blank(1))
   } else if axis is :across and tree.row_maximum(parts) is not none {
-    parts.push(rest_blank())
-  } else if axis is :across and twins.place_for_blank(parts) is some(at) {
-    parts.insert(at, rest_blank())
+    parts.push(rest(:blank))
+  } else if axis is :across and twins.blank_for(parts) is some((at, content)) {
+    parts.insert(at, rest(content))
   }
 
   Node.of_parts(axis, parts)
@@ -227,6 +227,7 @@ fn group(bands: [Band], blanks: [Int], region: Rect, axis: Axis, gap: Pixels) ->
 
 fn blank(weight: Size) -> Part { Part { track: Track { least: 0, weight }, content: :blank } }
 
-fn rest_blank() -> Part {
-  Part { track: Track { least: 0, takes_rest: true }, content: :blank }
+// A part with no share, which takes the pixels that no other can.
+fn rest(take content: Content) -> Part {
+  Part { track: Track { least: 0, takes_rest: true }, content }
 }

@@ -1,6 +1,6 @@
 import ./sketches { numbered, sketched_boxes }
 
-// Writes a blank as _, and leaves out the gaps.
+// Writes a blank as _ and an overflow as ?, and leaves out the gaps.
 fn shorthand(node: Node) -> Text {
   match node.shape {
     :box(box) => box.name
@@ -10,6 +10,7 @@ fn shorthand(node: Node) -> Text {
         match part.content {
           :node(inner) => texts.push(shorthand(inner))
           :blank => texts.push("_")
+          :overflow => texts.push("?")
           :gap => {}
         }
       }
@@ -122,6 +123,29 @@ test "a stretching row ends with a blank only if it has a maximum" {
   expect shorthand(limited("ax")) == "row(a x)"
   expect shorthand(limited("a.b")) == "row(a _ b)"
   expect shorthand(limited("a/b")) == "column(a b)"
+}
+
+// Boxes a and b are square, and m can be 200 wide.
+fn with_squares(grid: Str) -> Text {
+  var boxes = sketched_boxes(grid)
+  for edit box in boxes {
+    if box.name is "a" | "b" { box.sizing.aspect = drawing.Aspect { across: 1, down: 1 } }
+    if box.name == "m" { box.sizing.max_width = 200 }
+  }
+
+  shorthand(divide(boxes, 10))
+}
+
+test "a blank follows the last twin, unless another part of the row stretches" {
+  expect with_squares("SaTbU") == "row(S a T b _ U)"
+  expect with_squares("abx") == "row(a b x)"
+  expect with_squares("a.b") == "row(a _ b)"
+  expect with_squares("a/b") == "column(a b)"
+}
+
+test "an overflow follows the last twin if the other stretching parts all have maximums" {
+  expect with_squares("abm") == "row(a b ? m)"
+  expect with_squares("abmx") == "row(a b m x)"
 }
 
 test "only the boxes of a pinwheel are blamed for it" {

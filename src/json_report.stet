@@ -42,7 +42,9 @@ fn put_node(edit out: Encoder, node: Node) {
   put_int(edit out, extent_name("width", node.sizing.width), node.sizing.width.least)
   if node.sizing.max_width is some(most) { put_int(edit out, "max_width", most) }
   put_height(edit out, node)
-  if node.shape is :group(_, parts) { put_objects(edit out, "parts", parts, put_part) }
+  if node.shape is :group(_, parts) {
+    put_objects(edit out, "parts", parts.filter(part => part.content is not :overflow), put_part)
+  }
 }
 
 fn extent_name(name: Str, extent: Extent) -> Text {
@@ -64,7 +66,7 @@ fn put_height(edit out: Encoder, node: Node) {
 fn put_part(edit out: Encoder, part: Part) {
   match part.content {
     :node(node) => put_node(edit out, node)
-    :blank => put_text(edit out, "kind", "blank")
+    :blank | :overflow => put_text(edit out, "kind", "blank")
     :gap => {
       put_text(edit out, "kind", "gap")
       put_int(edit out, "size", part.track.least)
@@ -89,7 +91,7 @@ fn put_screen(edit out: Encoder, compiled: Page, screen: Screen) {
 
 fn put_row(edit out: Encoder, row: PlacedRow) {
   put_rect(edit out, row.area)
-  put_objects(edit out, "parts", row.pieces, (edit item, piece) => {
+  put_objects(edit out, "parts", row.listed(), (edit item, piece) => {
     put_text(edit item, "kind", piece.role.kind())
     if piece.role is :box(name) { put_text(edit item, "name", name) }
     put_int(edit item, "width", piece.width)

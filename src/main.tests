@@ -1341,3 +1341,25 @@ test "--json describes the blank after twins, which has no share" with scenarios
   ]
   expect_report(source, "--width 375 --json", json.pretty(expected.join("")) + "\n")
 }
+
+test "a box at its maximum leaves a twin's pixel to a blank that's listed only then"
+    with scenarios {
+  with_tool(() => {
+    lines = run_command("home -w 800 -w 1000 -w 1001").stdout.lines()
+    expect lines.filter_map(line => line.cut_text(": world ").1) == [
+      "248 + gap 12 + sport 248 + gap 12 + most-read 248 = 768",
+      "332 + gap 12 + sport 332 + gap 12 + most-read 280 = 968",
+      "332 + gap 12 + sport 332 + blank 1 + gap 12 + most-read 280 = 969",
+    ]
+  })
+}
+
+test "the example's two pictures are the same size on every screen" {
+  compiled = page.compile(wireframe.parse(homepage))
+  for width in 320..=1280 {
+    sizes = compiled.screen(width).placement.boxes
+      .filter(box => box.drawn.name is "world" | "sport")
+      .map(box => (box.area.across.length(), box.area.down.length()))
+    expect sizes[0] == sizes[1]
+  }
+}

@@ -9,19 +9,24 @@ import ./words { Pixels }
 
 pub data PlacedBox { drawn: DrawnBox, area: Rect }
 
-pub type Role = box(Text) | group | gap | blank
+pub type Role = box(Text) | group | gap | blank | overflow
 
 pub fn Role.kind(self) -> Str {
   match self {
     :box(_) => "box"
     :group => "group"
     :gap => "gap"
-    :blank => "blank"
+    :blank | :overflow => "blank"
   }
 }
 
 pub data Piece { role: Role, width: Int }
 pub data PlacedRow { area: Rect, pieces: List<Piece> }
+
+// The pieces that a report lists.
+pub fn PlacedRow.listed(self) -> List<Piece> {
+  @pieces.filter(piece => piece.role is not :overflow or piece.width != 0)
+}
 
 pub data Placement { boxes: List<PlacedBox> = [], rows: List<PlacedRow> = [] }
 
@@ -284,5 +289,6 @@ fn role(part: Part) -> Role {
     :node(node) => if node.shape is :box(box) { :box(box.name) } else { :group }
     :gap => :gap
     :blank => :blank
+    :overflow => :overflow
   }
 }

@@ -74,6 +74,7 @@ pub spec fn names(role: Role, part: Part) -> Bool {
     }
     :gap => role is :gap
     :blank => role is :blank
+    :overflow => role is :overflow
   }
 }
 

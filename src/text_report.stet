@@ -40,7 +40,7 @@ fn add_parts(edit out: Text, parts: [Part], depth: Int) {
       :blank => if not part.track.takes_rest and (is_shared or index < parts.size - 1) {
         out += "{"  ".repeat(depth)}blank{suffix}\n"
       }
-      :gap => {}
+      :gap | :overflow => {}
     }
   }
 }
@@ -70,7 +70,8 @@ fn add_screen(edit out: Text, compiled: Page, screen: Screen) {
   out += unicode.format_table(cells, [:left, :right, :right, :right, :right])
   for row in screen.placement.rows {
     (x, y) = (row.area.across, row.area.down)
-    out += "  row at {x.start},{y.start}: {row.pieces.map(piece_text).join(" + ")} = {x.length()}\n"
+    terms = row.listed().map(piece_text).join(" + ")
+    out += "  row at {x.start},{y.start}: {terms} = {x.length()}\n"
   }
 }
 

@@ -8,8 +8,10 @@ pub type Shape = box(DrawnBox) | group(axis: Axis, parts: List<Part>)
 
 pub data Part { track: Track, content: Content }
 
-// A gap separates two nodes and never changes. A blank is empty space that stretches.
-pub type Content = node(Node) | gap | blank
+// A gap separates two nodes and never changes. A blank is empty space that stretches. An
+// overflow is a blank that's only there on screens where maximums leave no other room for the
+// pixels that twins free.
+pub type Content = node(Node) | gap | blank | overflow
 
 pub type Node {
   pub readonly sizing: Sizing,
@@ -102,7 +104,7 @@ pub spec fn Part.asks_for_its_size(self, axis: Axis) -> Bool {
       and (node.sizing.extent(axis).stretches or @track.weight == 0)
       and @track.most == node.sizing.most(axis)
       and not @track.takes_rest
-    :blank => @track.least == 0
+    :blank | :overflow => @track.least == 0
     :gap => not @track.takes_rest
   }
 }

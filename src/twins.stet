@@ -1,7 +1,7 @@
 // Keeps twins equally wide. They're the stretching boxes or groups of one row that each have a
 // shape in them, and have the same share and the same limits on their widths.
 import ./tracks { Length }
-import ./tree { Part }
+import ./tree { Content, Part }
 
 // What the twins of one set have in common.
 data Likeness { weight: Size, least: Length, most: Length? }
@@ -23,15 +23,19 @@ fn find(parts: [Part]) -> List<Bool> {
   parts.map(part => likeness(part) is some(key) and counts[key] > 1)
 }
 
-// Where a row needs a blank for the pixels that its twins free, if nothing else is sure to have
-// room.
-pub fn place_for_blank(parts: [Part]) -> Int? {
+// The blank that a row needs for the pixels that its twins free, and where it goes. Returns none if
+// there are no twins, or another part always has room.
+pub fn blank_for(parts: [Part]) -> (Int, Content)? {
   is_twin = find(parts)
+  last = try is_twin.find_last_where(each => each)
+  var content = Content.blank
   for at, part in parts {
-    if not is_twin[at] and part.track.limit() is none { return none }
+    if part.track.weight == 0 or is_twin[at] { continue }
+    if part.track.most is none { return none }
+    content = :overflow
   }
 
-  (try is_twin.find_last_where(each => each)) + 1
+  (last + 1, content)
 }
 
 // Takes a row's widths as they were shared out, and returns them with each set of twins equal.
@@ -39,8 +43,7 @@ pub fn equalize(parts: [Part], shared: [Int]) -> List<Int> {
   var widths = narrowed(parts, shared), freed = shared.sum() - widths.sum()
   if freed == 0 { return widths }
 
-  // The first stretching part that isn't a twin gets the pixels, and passes on any over its
-  // maximum.
+  // The first stretching part that isn't a twin gets the pixels, and passes on any that don't fit.
   is_twin = find(parts)
   for at, part in parts {
     if part.track.weight == 0 or is_twin[at] { continue }
