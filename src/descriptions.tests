@@ -6,7 +6,7 @@ import ./drawing { DrawnBox }
 import ./geometry { Axis, Rect, Span }
 import ./json_report
 import ./page
-import ./random_pages { random_page }
+import ./random_pages { random_page, random_twins }
 import ./text_report
 
 data Report is Json { layouts: List<Description> }
@@ -216,9 +216,11 @@ fn Rectangles.add(edit self, part: Part, room: Rect, gap: Int) {
   }
 }
 
-// A page of one layout, which can't contradict itself.
+// A page of one layout, which can't contradict itself. Each seed gives a ragged one and a regular
+// one.
 fn random_compiled(seed: u64) -> page.Page {
-  var rng = random.new(seed), source = random_page(edit rng).source
+  var rng = random.new(seed)
+  var source = if each(false, true) { random_twins(edit rng) } else { random_page(edit rng).source }
   source.layouts.truncate(1)
   page.compile(source)
 }

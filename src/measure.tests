@@ -4,7 +4,7 @@ import ./drawing { Aspect, DrawnBox, Extent, Sizing }
 import ./geometry { Rect, Span }
 import ./page
 import ./placement
-import ./random_pages { random_page }
+import ./random_pages { random_page, random_twins }
 import ./wireframe
 
 const pages_per_seed = 10
@@ -37,9 +37,10 @@ test "a page is as if each shape's height were written as a number" (seed: u64, 
 }
 
 test "shapes and maximums change no cut, no order and no width that's needed" (seed: u64) {
+  is_regular = each(false, true)
   var rng = random.new(seed)
   for _ in 0..pages_per_seed {
-    var source = random_page(edit rng).source
+    var source = if is_regular { random_twins(edit rng) } else { random_page(edit rng).source }
     before = outline_of(source)
     for edit layout in source.layouts {
       layout.max_width = none

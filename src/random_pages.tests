@@ -135,3 +135,37 @@ fn random_boxes(
 
   boxes.sorted_by(box => (box.area.down.start, box.area.across.start))
 }
+
+// One layout that's cut into equal parts, with few different limits, so that twins are common.
+pub fn random_twins(edit rng: random.Rng) -> Wireframe {
+  sheet = Rect { across: Span { start: 0, end: 576 }, down: Span { start: 0, end: 36 } }
+  var layout = Layout { name: "twins", line: 1, width: 3000, gap: rng.below(30), margin: 0 }
+  for at, area in equal_areas(edit rng, sheet, :across, 3) {
+    if at > 0 and rng.below(12) == 0 { continue }
+    var sizing = random_sizing(edit rng, rng.below(8) > 0)
+    sizing.width.least = if rng.below(8) > 0 { 1 } else { 20 }
+    if sizing.width.stretches and rng.below(3) == 0 { sizing.max_width = 20 + 20 * rng.below(2) }
+    if rng.below(4) > 0 { sizing = with_shape(edit rng, sizing) }
+    layout.boxes.push(DrawnBox { name: "box-{at}", line: area.down.start, area, sizing })
+  }
+
+  Wireframe { layouts: [layout] }
+}
+
+fn equal_areas(edit rng: random.Rng, area: Rect, axis: Axis, depth: Int) -> List<Rect> {
+  span = area.span(axis)
+  count = 2 + rng.below(3)
+  length = span.length() / count
+  var areas = List<Rect>()
+  for at in 0..count {
+    start = span.start + at * length
+    part = area.with_span(axis, Span { start, end: start + length })
+    if depth > 1 and rng.below(2) == 0 {
+      areas.append(equal_areas(edit rng, part, axis.other(), depth - 1))
+    } else {
+      areas.push(part)
+    }
+  }
+
+  areas
+}
