@@ -43,7 +43,10 @@ fn put_node(edit out: Encoder, node: Node) {
   if node.sizing.max_width is some(most) { put_int(edit out, "max_width", most) }
   put_height(edit out, node)
   if node.shape is :group(_, parts) {
-    put_objects(edit out, "parts", parts.filter(part => part.content is not :overflow), put_part)
+    // Filtering the parts themselves would copy all that's nested in them.
+    described =
+      List.filled_by(parts.size, at => at).filter(at => parts[at].content is not :overflow)
+    put_objects(edit out, "parts", described, (edit item, at) => put_part(edit item, parts[at]))
   }
 }
 

@@ -2,7 +2,7 @@
 // drawn with the same edges have the same edges on the screen.
 import random
 import ./division
-import ./drawing { DrawnBox }
+import ./drawing { Aspect, DrawnBox }
 import ./geometry { Rect, Span }
 import ./placement { PlacedBox }
 import ./random_pages { random_sizing }
@@ -195,6 +195,14 @@ test "a neighbour's maximum moves a story's edge in its own row alone" {
   var boxes = sketched_boxes("abS/cdS/ee.")
   boxes[1].sizing.max_width = 100
   expect edges_among(boxes, 900) == [(0, 680), (0, 390)]
+}
+
+test "twins move a story's edge in their own row alone" {
+  (grid, expected) =
+    each(("baS/dcS/ee.", [(400, 790), (400, 791)]), ("baS/dc.", [(400, 790), (400, 790)]))
+  var boxes = sketched_boxes(grid)
+  for edit box in boxes[..2] { box.sizing.aspect = Aspect { across: 1, down: 1 } }
+  expect edges_among(boxes, 901) == expected
 }
 
 test "a stretching box below the end of a sidebar parts the stories' edges" {

@@ -105,3 +105,20 @@ assert screen["height"] == COUNT * 10_001_000_000_000
 shaped = drawing("nested", 1000, nested).replace(":h>=9  ", ":h>=2:1")
 assert "2:1" in shaped
 check(shaped, len(nested), [1000, 1_000_000_000])
+
+# A row is one set of twins, and then a thousand pairs.
+for sets in [1, COUNT // 2]:
+    twins = label_row([(f"b{n}", f"w>={1 + n % sets}", "h=1:1") for n in range(COUNT)])
+    held, *free = check("layout twins 1100000 gap=3\n" + twins, COUNT,
+                        [1_500_001, 2_500_000, 999_999_000])
+    widths = [box["width"] for box in held["boxes"]]
+    assert widths == widths[:sets] * (COUNT // sets)
+
+    # On the wider screens no minimum holds a box, so the shares are simple to work out.
+    for screen in free:
+        total = screen["width"] + 3
+        shared = [total * (n + 1) // COUNT - total * n // COUNT - 3 for n in range(COUNT)]
+        equal = [min(shared[n::sets]) for n in range(sets)] * (COUNT // sets)
+        assert [box["width"] for box in screen["boxes"]] == equal
+        freed = sum(shared) - sum(equal)
+        assert screen["rows"][0]["parts"][-1] == {"kind": "blank", "width": freed}
