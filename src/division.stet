@@ -217,9 +217,9 @@ fn group(bands: [Band], blanks: [Int], region: Rect, axis: Axis, gap: Pixels) ->
   if parts.all(part => part.track.weight == 0) {
     parts.push(blank(1))
   } else if axis is :across and tree.row_maximum(parts) is not none {
-    parts.push(rest(:blank))
+    insert_rest(edit parts, parts.size, :blank)
   } else if axis is :across and twins.blank_for(parts) is some((at, content)) {
-    parts.insert(at, rest(content))
+    insert_rest(edit parts, at, content)
   }
 
   Node.of_parts(axis, parts)
@@ -227,7 +227,15 @@ fn group(bands: [Band], blanks: [Int], region: Rect, axis: Axis, gap: Pixels) ->
 
 fn blank(weight: Size) -> Part { Part { track: Track { least: 0, weight }, content: :blank } }
 
-// A part with no share, which takes the pixels that no other can.
-fn rest(take content: Content) -> Part {
-  Part { track: Track { least: 0, takes_rest: true }, content }
+// Adds a blank with no share, which takes the pixels that no other part can.
+fn insert_rest(edit parts: List<Part>, at: Int, take content: Content) {
+  proved require content is :blank | :overflow
+  proved require at == parts.size or (0 < at < parts.size and parts[at - 1].content is :node(_))
+  claim parts.flat_map(part => boxes_in_part(part))
+    == (old parts).flat_map(part => boxes_in_part(part))
+  claim every gap: Pixels {
+    if tree.are_all_spaced(old parts, gap) { tree.are_all_spaced(parts, gap) }
+  }
+
+  parts.insert(at, Part { track: Track { least: 0, takes_rest: true }, content })
 }

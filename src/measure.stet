@@ -89,6 +89,7 @@ pub spec fn is_of_group(measure: Measure, axis: Axis, parts: [Part]) -> Bool {
 spec fn is_of_row(row: Measure, parts: [Part]) -> Bool {
   row.parts.size == parts.size
     and row.parts.sum(inner => inner.width) == row.width
+    and twins.are_equal(parts, row.parts.map(inner => Int(inner.width)))
     and every at, part in parts {
       part.track.accepts(row.parts[at].width)
         and row.parts[at].height <= row.height

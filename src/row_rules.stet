@@ -1,6 +1,7 @@
 // What a placement's rows have to say about its boxes. Only claims use this.
 import ./placement { Piece, PlacedBox, PlacedRow, Placement, Role }
 import ./tree { Node, Part }
+import ./twins
 
 // Where a piece begins, if the row's pieces are laid end to end.
 pub spec fn edge(row: PlacedRow, at: Int) -> Int {
@@ -61,9 +62,11 @@ pub spec fn row_fills(parts: [Part], row: PlacedRow, placed: Placement) -> Bool 
 }
 
 pub spec fn lists(pieces: [Piece], parts: [Part]) -> Bool {
-  pieces.size == parts.size and every at, part in parts {
-    names(pieces[at].role, part) and part.track.accepts(pieces[at].width)
-  }
+  pieces.size == parts.size
+    and twins.are_equal(parts, pieces.map(piece => piece.width))
+    and every at, part in parts {
+      names(pieces[at].role, part) and part.track.accepts(pieces[at].width)
+    }
 }
 
 pub spec fn names(role: Role, part: Part) -> Bool {
