@@ -13,10 +13,18 @@ fn rectangles(screen: page.Screen) -> List<Rect> {
   screen.placement.boxes.map(box => box.area) + screen.placement.rows.map(row => row.area)
 }
 
+fn has_twins(node: Node) -> Bool {
+  :group(axis, parts) = node.shape else return false
+  shaped = parts.filter(part => part.has_aspect() and part.track.weight > 0)
+  (axis is :across and shaped.any(part => shaped.count(other => other.track == part.track) > 1))
+    or parts.any(part => part.content is :node(inner) and has_twins(inner))
+}
+
 test "a page is as if each shape's height were written as a number" (seed: u64, spare: u16) {
+  is_regular = each(false, true)
   var rng = random.new(seed)
   for _ in 0..pages_per_seed {
-    var source = random_page(edit rng).source
+    var source = if is_regular { random_twins(edit rng) } else { random_page(edit rng).source }
     source.layouts.truncate(1)
     shaped = page.compile(source)
     width = shaped.versions[0].least_width() + [0, spare % 200, spare][rng.below(3)]
@@ -28,6 +36,12 @@ test "a page is as if each shape's height were written as a number" (seed: u64, 
       scaled = placed.area.across.length() * aspect.down
       box.sizing.height.least += scaled / aspect.across + Int(scaled % aspect.across > 0)
       box.sizing.aspect = none
+
+      // Twins need shapes to keep their widths, so the flattest one stands for part of the number.
+      if has_twins(shaped.versions[0].root) {
+        box.sizing.aspect = Aspect { across: 10_000, down: 1 }
+        box.sizing.height.least -= placed.area.across.length().ceil_div(10_000)
+      }
     }
 
     numbered = page.compile(source).screen(width)
