@@ -7,6 +7,9 @@
   takes what fits, and the rest go to the next such part, and at last to a blank with no share. If the
   row doesn't end with one, it's straight after the last twin, and is listed only on screens where it
   has pixels. A group is held at its maximum as a box is, though rule 12 names only boxes and pages.
+- **Should a story follow the edges of a twin that's drawn above or below it?** Here it doesn't, if
+  their rows are sized alone, so their edges can differ by the pixels that the twins free. Rule 8
+  already leaves such rows out, and README.md now names twins among its limits.
 
 ## Rules that must always hold
 1. Boxes never overlap, and never leave the screen.
