@@ -144,6 +144,55 @@ test "rows of one to three stories keep their edges, while no minimum holds a st
   }
 }
 
+// Redraws each sidebar's boxes at any size from one of its edges, all but one of them.
+fn redrawn(edit rng: random.Rng, sidebars: [DrawnBox]) -> List<DrawnBox> {
+  var boxes = List<DrawnBox>()
+  for sidebar in sidebars.chunks_by(box => box.area.across.start) {
+    (widest, keeps_left) = (rng.below(sidebar.size), rng.below(2) == 0)
+    for at, box in sidebar {
+      var narrower = copy box
+      edit span = narrower.area.across
+      lost = if at == widest { 0 } else { rng.below(span.length() - 2) }
+      if keeps_left { span.end -= lost } else { span.start += lost }
+      boxes.push(narrower)
+    }
+  }
+
+  boxes
+}
+
+// Whether a row that ends at a sidebar's box could be centred on the page.
+fn may_centre_a_row(sidebars: [DrawnBox]) -> Bool {
+  spans = sidebars.map(box => box.area.across) + [stories.across]
+  var page = stories.across
+  for span in spans { page = page.joined(span) }
+  spans.any(first => spans.any(last => {
+    (left, right) = (first.start - page.start, page.end - last.end)
+    (first != stories.across or last != stories.across)
+      and min(left, right) >= 3
+      and (left - right).abs() <= 1
+  }))
+}
+
+test "drawing some of a sidebar's boxes narrower moves nothing, if they share a width and an edge" (
+  seed: u64,
+  spare: u16,
+) {
+  var rng = random.new(seed)
+  for _ in 0..pages_per_seed {
+    columns = random_columns(edit rng)
+    var sidebars = random_sidebars(edit rng), widths = Map<Int, Size>()
+    for edit box in sidebars {
+      box.sizing.width.least = widths.get_or_insert(box.area.across.start, box.sizing.width.least)
+    }
+
+    ragged = redrawn(edit rng, sidebars)
+    if may_centre_a_row(ragged) { continue }
+    expect on_screen(columns + ragged, spare).map(box => (box.drawn.name, box.area))
+      == on_screen(columns + sidebars, spare).map(box => (box.drawn.name, box.area))
+  }
+}
+
 // The tests above leave out the drawings below, which show the limits that README.md gives.
 
 // The left and right edges of stories a and c. `widths` replaces the sketch's widths or minimums.

@@ -1,0 +1,94 @@
+// Counts the empty columns of random drawings one at a time, to test each row's blanks.
+import random
+import ./division
+import ./drawing { DrawnBox }
+import ./geometry { Rect, Span }
+import ./random_pages { random_areas, random_sizing }
+import ./tree { Node }
+
+const pages_per_seed = 30
+const gap = 10
+
+fn span_of(boxes: [DrawnBox]) -> Span {
+  edges = boxes.flat_map(box => [box.area.across.start, box.area.across.end]).sorted()
+  Span { start: edges[0], end: edges[edges.size - 1] }
+}
+
+// Whether the column is above or below a box that has the part's fixed width, and all its columns.
+fn is_spoken_for(column: Int, part: Node, page: [DrawnBox]) -> Bool {
+  own = span_of(part.boxes())
+  not part.sizing.width.stretches and page.any(box => {
+    Span { start, end } = box.area.across
+    box.sizing.width == part.sizing.width
+      and [column, own.start, own.end - 1].all(each => start <= each < end)
+  })
+}
+
+// README.md's rule. Gives the share of the blank before each part and after the last, or 0.
+fn plain_shares(row: [Node], width: Span, page: [DrawnBox]) -> List<Int> {
+  spans = row.map(part => span_of(part.boxes()))
+  (left, right) = (spans[0].start - width.start, width.end - spans[row.size - 1].end)
+  is_centred = left >= 3 and right >= 3 and left - 1 <= right <= left + 1
+
+  var empty = List.filled(row.size + 1, 0)
+  for column in width.start..width.end {
+    if spans.any(span => span.start <= column < span.end) { continue }
+    at = spans.count(span => span.end <= column)
+    neighbours = row[max(at - 1, 0)..min(at + 1, row.size)]
+    if is_centred or not neighbours.any(part => is_spoken_for(column, part, page)) {
+      empty[at] += 1
+    }
+  }
+
+  List.filled_by(empty.size, at => if empty[at] < 3 {
+    0
+  } else {
+    empty[at] - Int(0 < at < row.size)
+  })
+}
+
+fn expect_blanks(node: Node, width: Span, page: [DrawnBox]) {
+  :group(axis, parts) = node.shape else {
+    expect plain_shares([node], width, page) == [0, 0]
+    return
+  }
+
+  var inner = List<Node>(), shares: List<Int> = [0]
+  for part in parts {
+    if part.content is :node(each) {
+      expect_blanks(each, if axis is :across { span_of(each.boxes()) } else { width }, page)
+      inner.push(each)
+      shares.push(0)
+    } else if part.track.weight > 1 {
+      // A blank that wasn't drawn has a share of 1 at most.
+      shares[inner.size] = part.track.weight
+    }
+  }
+
+  if axis is :across {
+    expect shares == plain_shares(inner, width, page)
+    expect inner.size > 1 or shares != [0, 0]
+  }
+}
+
+test "a row's blanks are the empty columns that no box of a neighbour's width speaks for" (
+  seed: u64,
+) {
+  var rng = random.new(seed)
+  for _ in 0..pages_per_seed {
+    sheet = Rect {
+      across: Span { start: 0, end: 20 + rng.below(60) },
+      down: Span { start: 0, end: 20 + rng.below(40) },
+    }
+
+    // Two narrow boxes and a gap are as wide as a wide one.
+    var page = List<DrawnBox>()
+    for at, area in random_areas(edit rng, sheet, 2 + rng.below(14)) {
+      var sizing = random_sizing(edit rng, rng.below(4) == 0)
+      sizing.width.least = if rng.below(2) == 0 { 100 } else { 200 + gap }
+      page.push(DrawnBox { name: "box-{at}", line: area.down.start, area, sizing })
+    }
+
+    expect_blanks(division.divide(page, gap), span_of(page), page)
+  }
+}
