@@ -33,6 +33,8 @@
     with `:` sides.
 12. No box or page is wider than its maximum.
 13. Twins are exactly equally wide on every screen.
+14. If a sidebar's boxes share one `w=` and one edge, drawing some narrower doesn't part the stories'
+    edges, unless it leaves a row centred.
 
 ## Other rules
 - A drawing that straight cuts can't divide, such as a pinwheel, is an error that names its boxes.
@@ -40,7 +42,7 @@
 - An edge stretches if any of its characters is `~` or `:`, and the opposite edge has to agree.
 - A row or column stretches if any box in it does. A fixed box with room to spare sits at its top left.
 - If nothing in a row stretches, its spare pixels are a blank at its right end.
-- A box that's drawn across the whole of its column isn't listed as a row of its own.
+- A box with no blank beside it in its column isn't listed as a row of its own.
 - A stretching box with no `w>=` is at least 1 pixel wide. Fractions of a pixel pass to later boxes.
 - A page is as short as its boxes allow, at any width. A `:` box grows only beside a taller neighbour.
 - A layout that doesn't fit its own starting width is an error. Two layouts can't share a name or width.

@@ -1,5 +1,5 @@
 // Divides a drawing into nested rows and columns, by straight cuts that cross no box.
-import ./drawing { DrawnBox }
+import ./drawing { DrawnBox, Extent }
 import ./geometry { Axis, Rect, Span }
 import ./tracks { Track }
 import ./tree { Content, Node, Part, boxes_in, boxes_in_part, is_spaced }
@@ -28,7 +28,7 @@ pub fn divide(boxes: [DrawnBox], gap: Pixels) -> Node {
   claim if succeeds { is_in_drawn_order(boxes_in(result)) }
   claim if succeeds { is_spaced(result, gap) }
 
-  divide_region(boxes, bounds_of(boxes), gap)
+  divide_region(boxes, bounds_of(boxes), boxes, gap)
 }
 
 // Each box is drawn left of, or else above, each box that comes after it.
@@ -46,7 +46,9 @@ fn bounds_of(boxes: [DrawnBox]) -> Rect {
   bounds
 }
 
-fn divide_region(boxes: [DrawnBox], region: Rect, gap: Pixels) -> Node fails Interlocked {
+// `page` has all of the drawing's boxes, and `boxes` those in the region.
+fn divide_region(boxes: [DrawnBox], region: Rect, page: [DrawnBox], gap: Pixels) -> Node
+    fails Interlocked {
   claim if succeeds { is_permutation(boxes_in(result), boxes) }
   claim if succeeds { is_in_drawn_order(boxes_in(result)) }
   claim if succeeds { is_spaced(result, gap) }
@@ -58,9 +60,8 @@ fn divide_region(boxes: [DrawnBox], region: Rect, gap: Pixels) -> Node fails Int
       :across => bands_of(boxes, :across)
     }
 
-    blanks = blank_weights(bands, region.span(axis), axis)
-    if bands.size > 1 or blanks.any(weight => weight > 0) {
-      return group(bands, blanks, region, axis, gap)
+    if not is_one_part(blank_weights(bands.map(band => band.span), region.span(axis), axis)) {
+      return group(bands, region, axis, page, gap)
     }
   }
 
@@ -171,27 +172,56 @@ fn Band.reaches(self, row: Band) -> Bool { @boxes.any(box => box.area.down.overl
 
 fn Band.widens(self) -> Bool { @boxes.any(box => box.sizing.width.stretches) }
 
-// The weight of the blank before each band, and of the one after the last, or 0 where there's none.
+// The columns that each of a row's parts stands for. A centred row keeps its blanks.
+fn columns_taken(drawn: [Span], nodes: [Node], width: Span, page: [DrawnBox]) -> List<Span> {
+  if is_centred(drawn[0].joined(drawn[drawn.size - 1]), width) { return drawn }
+  List.filled_by(drawn.size, at => widened(drawn[at], nodes[at].sizing.width, page))
+}
+
+// A fixed width can be drawn at any size. So a part stands for all the columns of any box that has
+// its fixed width and is drawn across it, and what it leaves empty of those is no blank.
+fn widened(drawn: Span, width: Extent, page: [DrawnBox]) -> Span {
+  if width.stretches { return drawn }
+  var span = drawn
+  for box in page {
+    if box.sizing.width == width and box.area.across.covers(drawn) {
+      span = span.joined(box.area.across)
+    }
+  }
+
+  span
+}
+
+// The weight of the blank before each span, and of the one after the last, or 0 where there's none.
 // A blank weighs as much as a box would that was drawn in its place.
-fn blank_weights(bands: [Band], region: Span, axis: Axis) -> List<Int> {
-  List.filled_by(bands.size + 1, index => {
-    start = if index == 0 { region.start } else { bands[index - 1].span.end }
-    end = if index == bands.size { region.end } else { bands[index].span.start }
+fn blank_weights(spans: [Span], region: Span, axis: Axis) -> List<Int> {
+  List.filled_by(spans.size + 1, index => {
+    start = if index == 0 { region.start } else { spans[index - 1].end }
+    end = if index == spans.size { region.end } else { spans[index].start }
     if end - start < least_blank { return 0 }
-    if 0 < index < bands.size { end - start - drawn_gap(axis) } else { end - start }
+    if 0 < index < spans.size { end - start - drawn_gap(axis) } else { end - start }
   })
 }
 
-fn group(bands: [Band], blanks: [Int], region: Rect, axis: Axis, gap: Pixels) -> Node
+// Whether these are the weights around a single part with no blank, which needs no group.
+fn is_one_part(blanks: [Int]) -> Bool { blanks == [0, 0] }
+
+fn group(bands: [Band], region: Rect, axis: Axis, page: [DrawnBox], gap: Pixels) -> Node
     fails Interlocked {
   proved require are_cut(bands, axis)
   claim if succeeds { is_permutation(boxes_in(result), boxes_of(bands)) }
   claim if succeeds { is_in_drawn_order(boxes_in(result)) }
   claim if succeeds { is_spaced(result, gap) }
 
+  nodes = bands.map(band => divide_region(band.boxes, region.with_span(axis, band.span), page, gap))
+  drawn = bands.map(band => band.span)
+  taken = if axis is :across { columns_taken(drawn, nodes, region.across, page) } else { drawn }
+  blanks = blank_weights(taken, region.span(axis), axis)
+  if is_one_part(blanks) { return nodes[0] }
+
   var parts = List<Part>()
   if blanks[0] > 0 { parts.push(blank(blanks[0])) }
-  for index, band in bands {
+  for index, node in take nodes {
     invariant is_permutation(parts.flat_map(part => boxes_in_part(part)), boxes_of(bands[..index]))
     invariant is_in_drawn_order(parts.flat_map(part => boxes_in_part(part)))
     invariant tree.has_gaps(parts, gap)
@@ -204,9 +234,8 @@ fn group(bands: [Band], blanks: [Int], region: Rect, axis: Axis, gap: Pixels) ->
       parts.push(Part { track: Track { least: gap }, content: :gap })
     }
 
-    node = divide_region(band.boxes, region.with_span(axis, band.span), gap)
     extent = node.sizing.extent(axis)
-    weight = if extent.stretches { band.span.length() + drawn_gap(axis) } else { 0 }
+    weight = if extent.stretches { bands[index].span.length() + drawn_gap(axis) } else { 0 }
     track = Track { least: extent.least, weight, allowance: gap, most: node.sizing.most(axis) }
     parts.push(Part { track, content: :node(node) })
 

@@ -39,7 +39,7 @@ pub fn Rect.joined(self, other: Rect) -> Rect {
   Rect { across: @across.joined(other.across), down: @down.joined(other.down) }
 }
 
-pub spec fn Span.covers(self, inner: Span) -> Bool { @start <= inner.start and inner.end <= @end }
+pub fn Span.covers(self, inner: Span) -> Bool { @start <= inner.start and inner.end <= @end }
 
 pub spec fn Rect.covers(self, inner: Rect) -> Bool {
   @across.covers(inner.across) and @down.covers(inner.down)
