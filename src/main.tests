@@ -1486,3 +1486,44 @@ test "a blank counts only the columns that are left, and a centred row keeps its
     """
   expect_report(source, "--width 700 --width 1200", expected)
 }
+
+test "a button below a story isn't placed beside it, next to a tall rail" with scenarios {
+  source = """
+    layout desktop 1024 gap=16 margin=24
+    +~~~~~~~~~~~~~~~~~~~~~~~~~~+                +----------+
+    | story h=300              |                : rail     :
+    +~~~~~~~~~~~~~~~~~~~~~~~~~~+                : w=300    :
+                                 +------------+ : h>=100   :
+                                 | more w=120 | :          :
+                                 | h=40       | :          :
+                                 +------------+ +----------+
+    """
+  expected = """
+    reading order
+      1. story
+      2. more
+      3. rail
+
+    layout desktop 1024 gap=16 margin=24
+      row w>=436 h>=356
+        column w>=120 h=356
+          row w>=1 h=300
+            box story w>=1 h=300 share=29
+            blank share=15
+          row w=120 h=40
+            blank
+            box more w=120 h=40
+        box rail w=300 h>=100
+
+    screen 1440 x 404 (desktop)
+      box       x    y  width  height
+      story    24   24    703     300
+      more    980  340    120      40
+      rail   1116   24    300     356
+      row at 24,24: group 1076 + gap 16 + rail 300 = 1392
+      row at 24,24: story 703 + blank 373 = 1076
+      row at 24,340: blank 956 + more 120 = 1076
+
+    """
+  expect_report(source, "--width 1440", expected)
+}
