@@ -10,27 +10,43 @@ import ./wireframe { Layout }
 
 const pages_per_seed = 10
 
-// Whether `first` is wholly on one side of a straight cut, and `second` on the other.
-fn is_cut_off(boxes: [DrawnBox], first: DrawnBox, second: DrawnBox, axis: Axis) -> Bool {
-  for cut in first.area.span(axis).end..=second.area.span(axis).start {
-    if not boxes.any(box => box.area.span(axis).start < cut < box.area.span(axis).end) {
-      return true
+// Where each row or column starts, and then where the last one ends. Every box here stretches, so a
+// column that's wholly above or below the one before it is part of that one.
+fn cuts_in(boxes: [DrawnBox], axis: Axis) -> List<Int> {
+  spans = boxes.map(box => box.area.span(axis))
+  starts = Set.of(spans.map(span => span.start)).keys().sorted()
+  straight = starts.filter(cut => not spans.any(span => span.start < cut < span.end))
+    + [spans.map(span => span.end).max() else panic("there are boxes")]
+
+  var cuts = copy straight[..1]
+  for at in 1..straight.size - 1 {
+    before = between(boxes, axis, cuts[cuts.size - 1], straight[at])
+    after = between(boxes, axis, straight[at], straight[at + 1])
+    if axis is :down or not (is_wholly_above(before, after) or is_wholly_above(after, before)) {
+      cuts.push(straight[at])
     }
   }
 
-  false
+  cuts + straight.last_items(1)
+}
+
+fn between(boxes: [DrawnBox], axis: Axis, start: Int, end: Int) -> List<DrawnBox> {
+  boxes.filter(box => start <= box.area.span(axis).start < end)
+}
+
+fn is_wholly_above(upper: [DrawnBox], lower: [DrawnBox]) -> Bool {
+  upper.all(box => lower.all(other => box.area.down.end <= other.area.down.start))
 }
 
 // README.md's rule for a drawing with no sidebar. It compares two boxes, and builds no tree.
 fn has_before(boxes: [DrawnBox], first: DrawnBox, second: DrawnBox) -> Bool {
   for axis in [Axis.down, Axis.across] {
-    beside = boxes.filter(box => {
-      not is_cut_off(boxes, first, box, axis) and not is_cut_off(boxes, box, first, axis)
-    })
-
+    cuts = cuts_in(boxes, axis)
+    next = cuts.count(cut => cut <= first.area.span(axis).start)
+    beside = between(boxes, axis, cuts[next - 1], cuts[next])
     if beside.size == boxes.size { continue }
     if beside.has(second) { return has_before(beside, first, second) }
-    return is_cut_off(boxes, first, second, axis) and second.area.down.end > first.area.down.start
+    return cuts[next] <= second.area.span(axis).start and not is_wholly_above([second], [first])
   }
 
   false
