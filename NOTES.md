@@ -10,6 +10,11 @@
 - **Should a story follow the edges of a twin that's drawn above or below it?** Here it doesn't, if
   their rows are sized alone, so their edges can differ by the pixels that the twins free. Rule 8
   already leaves such rows out, and README.md now names twins among its limits.
+- **Should stories keep their edges when a sidebar's box joins their column?** Beside a tall box, a
+  sidebar's box that's drawn wholly below a story now forms one column with it, as a button does. The
+  story then has a stretching blank beside it: in one test it ends at 500, and the story above it at
+  790. Rule 8 already leaves out stories that aren't cut down along their edges, so the rule for
+  columns stands, and README.md names this among the limits.
 
 ## Rules that must always hold
 1. Boxes never overlap, and never leave the screen.
@@ -40,6 +45,8 @@
 - A drawing that straight cuts can't divide, such as a pinwheel, is an error that names its boxes.
   Only the first such place in each layout is reported.
 - An edge stretches if any of its characters is `~` or `:`, and the opposite edge has to agree.
+- Columns are joined in one pass from the left. Two fixed ones that stayed apart aren't compared again
+  when a story joins the second. Whether two rows stay together is decided before any are joined.
 - A row or column stretches if any box in it does. A fixed box with room to spare sits at its top left.
 - If nothing in a row stretches, its spare pixels are a blank at its right end.
 - A box with no blank beside it in its column isn't listed as a row of its own.

@@ -57,7 +57,7 @@ fn divide_region(boxes: [DrawnBox], region: Rect, page: [DrawnBox], gap: Pixels)
   for axis in [Axis.down, Axis.across] {
     bands = match axis {
       :down => join_beside_sidebars(bands_of(boxes, :down), region.across)
-      :across => bands_of(boxes, :across)
+      :across => join_staggered(bands_of(boxes, :across))
     }
 
     if not is_one_part(blank_weights(bands.map(band => band.span), region.span(axis), axis)) {
@@ -165,6 +165,33 @@ fn is_centred(ends: Span, width: Span) -> Bool {
 fn lines_up(ends: Span, other: Band) -> Bool {
   other.boxes.any(box => (box.area.across.start - ends.start).abs() <= edge_tolerance)
     and other.boxes.any(box => (box.area.across.end - ends.end).abs() <= edge_tolerance)
+}
+
+// Each column is stacked alone, so a button that's drawn below a story, and further right, would
+// come out beside it. So those two become one column, to be cut into rows instead.
+fn join_staggered(take columns: List<Band>) -> List<Band> {
+  proved require are_cut(columns, :across)
+  claim boxes_of(result) == boxes_of(old columns)
+  claim are_cut(result, :across)
+
+  var joined = List<Band>()
+  for at, column in take columns {
+    invariant boxes_of(joined) == boxes_of((old columns)[..at])
+
+    if edit joined.last() is some(before) and form_one_column(before, column) {
+      before.span = before.span.joined(column.span)
+      before.boxes.append(column.boxes)
+    } else {
+      joined.push(column)
+    }
+  }
+
+  joined
+}
+
+fn form_one_column(left: Band, right: Band) -> Bool {
+  (left.widens() or right.widens())
+    and not bounds_of(left.boxes).down.overlaps(bounds_of(right.boxes).down)
 }
 
 // Whether this column has one of the row's boxes.

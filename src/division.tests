@@ -71,6 +71,18 @@ test "where each row has a sidebar, it's enough that one runs past the other's" 
   expect divided("aaaa..B/..c.D..") == "row(column(a row(_ c _)) column(_ D) _ column(B _))"
 }
 
+test "a column that's wholly above or below the one before joins it, if either stretches" {
+  expect divided("a.R/.BR") == "row(column(row(a _) row(_ B)) R)"
+  expect divided("R.a/RB.") == "row(R column(row(_ a) row(B _)))"
+  expect divided("A.R/.BR") == "row(column(A _) column(_ B) R _)"
+}
+
+test "columns are taken from the left, and the next is compared with all that has joined" {
+  expect divided("a..R/.B.R/..CR") == "row(column(row(a _) row(_ B _) row(_ C)) R)"
+  expect divided("a.cR/.b.R") == "row(column(row(a _) row(_ b)) column(c _) R)"
+  expect divided("A..R/.B.R/..cR") == "row(column(A _) column(_ row(B _) row(_ c)) R)"
+}
+
 test "an unfinished grid keeps its rows" {
   expect divided("ab/c.") == "column(row(a b) row(c _))"
   expect divided("AB/C.") == "column(row(A B _) row(C _) _)"

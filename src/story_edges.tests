@@ -269,6 +269,13 @@ test "a box that's drawn across the stories' edge lets a fixed neighbour move it
   expect edges_of(each("DaS/ff./.c.", "DaS/FF./.c."), 900) == [(110, 790), (400, 790)]
 }
 
+test "stories that form one column with a box below them are sized alone" {
+  expect edges_of("a.R/c.R/.BR", 900) == [(0, 390), (0, 390)]
+  expect edges_of("a.R/c.R/.BR", 900, [("a", 500)]) == [(0, 500), (0, 390)]
+  expect edges_of("NaS/Mc./M.T", 900) == [(110, 790), (110, 500)]
+  expect edges_of("NaS/McT/M.T", 900) == [(110, 790), (110, 790)]
+}
+
 test "a tall box can tie a story to a row that crosses the sidebar" {
   expect edges_of(".aS/dc./dee", 900) == [(400, 790), (303, 596)]
   expect edges_of(".aS/dc./.ee", 900) == [(400, 790), (400, 790)]
