@@ -25,6 +25,12 @@ fn expect_report(source: Str, options: Str, expected: Str) {
   })
 }
 
+fn expect_refusal(source: Str, message: Str) {
+  with_tool(() => {
+    expect run_command("-", input: source) == CommandResult { exit_code: 1, stderr: message + "\n" }
+  })
+}
+
 test "it writes the order, the layout and the rectangles" with scenarios {
   expected = """
     reading order
@@ -1526,4 +1532,47 @@ test "a button below a story isn't placed beside it, next to a tall rail" with s
 
     """
   expect_report(source, "--width 1440", expected)
+}
+
+test "any space can come before a comment, or at the end of a line" with scenarios {
+  source = """
+    \u{3000}# 朝の版
+    layout phone 320 gap=8\u{3000}# 幅
+    +~~~~~~~~~~~~~~+\u{a0}
+    | lead h=240   |\u{3000}\t# Swap this at noon.
+    \u{a0}\u{a0}# | w>=480     |
+    +~~~~~~~~~~~~~~+
+    \u{2003}
+    \u{3000}# One empty line is no blank.
+    +~~~~~~~~~~~~~~+
+    | weather h=64 |
+    +~~~~~~~~~~~~~~+
+    """
+  expected = """
+    reading order
+      1. lead
+      2. weather
+
+    layout phone 320 gap=8 margin=0
+      column w>=1 h=312
+        box lead w>=1 h=240
+        box weather w>=1 h=64
+
+    screen 375 x 312 (phone)
+      box      x    y  width  height
+      lead     0    0    375     240
+      weather  0  248    375      64
+
+    """
+  expect_report(source, "--width 375", expected)
+}
+
+test "an ideographic space in a box is refused, by its line and its code point" with scenarios {
+  source = """
+    layout phone 320
+    +~~~~~~~~~~~~~+
+    | lead\u{3000}h=240 |
+    +~~~~~~~~~~~~~+
+    """
+  expect_refusal(source, "stdin:3: use a plain space, and not U+3000")
 }
