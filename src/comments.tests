@@ -9,15 +9,42 @@ import ./wireframe
 
 const pages_per_seed = 5
 
-const comments: List<Text> = ["#", "# Swap at noon.", "#| h=9 |", "# +--+ # 天気", "# layout x 1"]
+const comments: List<Text> = [
+  "#",
+  "# Swap at noon.",
+  "#| h=9 |",
+  "# +--+ # 天気",
+  "# layout x 1",
+  "#\u{3000}x",
+]
 
 // These ask nothing of any layout.
 const declarations: List<Text> = ["optional unused", "optional unused # for now", "required"]
 
 fn one_of(edit rng: random.Rng, choices: [Text]) -> Text { choices[rng.below(choices.size)] }
 
-fn random_space(edit rng: random.Rng) -> Text {
+// All of Unicode's category Zs but the plain space.
+const other_spaces: List<Text> = [
+  "00A0", "1680", "2000", "2001", "2002", "2003", "2004", "2005",
+  "2006", "2007", "2008", "2009", "200A", "202F", "205F", "3000",
+]
+
+fn character(code_point: Str) -> Text {
+  code = code_point.parse_digits(16) else panic("it's in hexadecimal")
+  "{Char.of(u32(code)) else panic("it's a character")}"
+}
+
+fn random_indent(edit rng: random.Rng) -> Text {
   List.filled_by(rng.below(4), _ => one_of(edit rng, [" ", "\t"])).join("")
+}
+
+fn random_space(edit rng: random.Rng) -> Text {
+  var space = random_indent(edit rng)
+  for _ in 0..rng.below(3) {
+    space += character(one_of(edit rng, other_spaces)) + random_indent(edit rng)
+  }
+
+  space
 }
 
 // The lines of a file, which may have lost a line or its end, or have a mistyped character.
@@ -71,7 +98,10 @@ fn renumbered(mistake: Mistake, lines: [Text], numbers: [Int]) -> Mistake {
 // Usually none, but at times enough to be taken for a blank.
 fn random_notes(edit rng: random.Rng) -> List<Text> {
   count = if rng.below(4) == 0 { 1 + rng.below(4) } else { 0 }
-  List.filled_by(count, _ => random_space(edit rng) + one_of(edit rng, comments + declarations))
+  List.filled_by(count, _ => {
+    note = one_of(edit rng, comments + declarations)
+    (if comments.has(note) { random_space(edit rng) } else { random_indent(edit rng) }) + note
+  })
 }
 
 test "comments, idle declarations and trailing space change only line numbers" (seed: u64) {
@@ -106,4 +136,19 @@ test "a tab with any of the drawing after it is refused, at its line in the file
   above = lines[..at] + random_notes(edit rng)
   expect outcome_of(above + lines[at..])
     == :refused([Mistake { line: above.size + 1, message: "draw with spaces, and not tabs" }])
+}
+
+test "any other space with something after it is refused, by its line and code point" (seed: u64) {
+  var rng = random.new(seed)
+  lines = random_page(edit rng).text.lines().map(line => "{line}")
+  for code_point in other_spaces {
+    // The first two lines are a declaration and a heading.
+    at = rng.below(if rng.below(3) == 0 { 2 } else { lines.size })
+    var line: Text = if lines[at].is_empty() { "+" } else { lines[at] }
+    line.insert(rng.below(line.size), character(code_point))
+    above = lines[..at] + random_notes(edit rng)
+    message = "use a plain space, and not U+{code_point}"
+    expect outcome_of(above + [line] + lines[at + 1..])
+      == :refused([Mistake { line: above.size + 1, message }])
+  }
 }
