@@ -32,7 +32,8 @@
 9. Adding or removing a comment, or a whole line that holds only a comment, never changes the reading
    order, a layout or a rectangle, or whether my file is accepted. There are three exceptions: a
    comment that I type on an empty line uses that line up, a comment has to be UTF-8 like the rest of
-   the file, and a `#` hides any of the drawing that's to its right.
+   the file, and a `#` hides any of the drawing that's to its right. A comment is ignored whatever
+   spaces come before it.
 10. A line number in a message is the line that my editor shows for the thing that it's about.
 11. On every screen, a box with a shape has exactly the height that its width gives, or at least that
     with `:` sides.

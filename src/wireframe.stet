@@ -1,10 +1,9 @@
 // Reads a wireframe file: its declarations, and a drawing for each layout.
+import unicode
 import ./drawing { DrawnBox }
 import ./mistake { Mistake }
 import ./outline { Line }
 import ./words { Pixels }
-
-const tabs_and_spaces = ascii_set("\t ")
 
 // One version of the page, for screens that are `width` pixels wide or more.
 pub data Layout {
@@ -43,7 +42,8 @@ pub fn parse(source: Str) -> Wireframe {
   for index, written in source.trim_prefix("\u{feff}").lines() {
     line = index + 1
     (before, comment) = written.cut('#')
-    text = before.trim_end_chars(tabs_and_spaces)
+    (text, _) = unicode.split_suffix_where(before, c => c == '\t' or is_space(c))
+    refuse_other_spaces(text, line)
     first = text.trim().get(0)
 
     // A line with just a comment or a statement is no part of a drawing, but an empty line is.
@@ -69,6 +69,15 @@ pub fn parse(source: Str) -> Wireframe {
 
   wireframe.layouts.sort_by(layout => layout.width)
   wireframe
+}
+
+fn is_space(c: Char) -> Bool { unicode.category(c) is :space_separator }
+
+// They look like the plain space, so the message gives a code point and not a quotation.
+fn refuse_other_spaces(text: Str, line: Int) {
+  if text.chars.first_where(c => c != ' ' and is_space(c)) is some(space) {
+    fail Mistake { line, message: "use a plain space, and not U+{Int(space).hex(4).upper_ascii()}" }
+  }
 }
 
 fn Wireframe.declare(edit self, statement: [Str], line: Int) {
