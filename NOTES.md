@@ -65,8 +65,7 @@
   the order isn't checked until every drawing can be divided. After any error, nothing is written.
 - A message about a whole box gives the line of its top edge. An edge that runs off the end of a
   drawing is reported on the line just below the drawing's last, whatever is there.
-- Names are letters and digits of any script, with `-` and `_`, and case matters. Rows are read from
-  the left in every script. Wide characters take two columns.
+- Case matters in names. Rows are read from the left in every script. Wide characters take two columns.
 - A number of pixels is a whole number up to 1,000,000,000, and only a gap or a margin can be 0.
   So a shape can't end in `+0`. The height that a shape gives can be more than 1,000,000,000.
 - A `w<=` can equal the box's minimum, and a `max` its layout's width. A `w<=` on a fixed width or

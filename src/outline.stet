@@ -2,6 +2,7 @@
 import unicode
 import ./geometry { Axis, Rect, Span }
 import ./mistake { Mistake }
+import ./words
 
 // A row of a drawing, with its line number in the file. A drawing closes up over some of the file's
 // lines, so the number is only for messages, and can't be worked out from the row.
@@ -74,7 +75,7 @@ fn Sheet.take_box(edit self, corner: Point) -> Outline {
   }
 
   top = @edge(corner, :across)
-  left = @edge(corner, :down)
+  left = @edge(corner, :down, is_left_side: true)
   right = @edge(top.end, :down)
   bottom = @edge(left.end, :across)
   if right.end != bottom.end {
@@ -97,8 +98,9 @@ fn Sheet.take_box(edit self, corner: Point) -> Outline {
 
 data Edge { end: Point, stretches: Bool }
 
-// Follows an edge from one corner to the next.
-fn Sheet.edge(self, corner: Point, axis: Axis) -> Edge {
+// Follows an edge from one corner to the next. A joiner takes no column, so one that starts a label
+// can share a cell with the box's left side.
+fn Sheet.edge(self, corner: Point, axis: Axis, is_left_side: Bool = false) -> Edge {
   (solid, elastic) = match axis {
     :across => ("-", "~")
     :down => ("|", ":")
@@ -106,9 +108,10 @@ fn Sheet.edge(self, corner: Point, axis: Axis) -> Edge {
 
   var end = corner.next(axis), stretches = false
   while @at(end) != "+" {
-    if @at(end) == elastic {
+    stroke = if is_left_side { before_joiner(@at(end)) } else { @at(end) }
+    if stroke == elastic {
       stretches = true
-    } else if @at(end) != solid {
+    } else if stroke != solid {
       fail @mistake(end, "a box's edge is broken: expected '{solid}', '{elastic}' or '+'")
     }
 
@@ -119,9 +122,14 @@ fn Sheet.edge(self, corner: Point, axis: Axis) -> Edge {
   Edge { end, stretches }
 }
 
+fn before_joiner(cell: Str) -> Str {
+  unicode.split_prefix_where(cell, c => not words.is_joiner(c)).0
+}
+
+// Each text starts straight after the left side's own character, which may be within its cell.
 fn Sheet.text_inside(self, area: Rect) -> List<Text> {
   rows = @cells[area.down.start..area.down.end - 2]
-  rows.map(row => row[area.across.start..area.across.end - 2].join(""))
+  rows.map(row => copy row[area.across.start - 1..area.across.end - 2].join("")[1..])
 }
 
 fn Sheet.erase(edit self, area: Rect) {

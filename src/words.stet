@@ -17,7 +17,8 @@ pub fn parse_pixels(digits: Str, least: Pixels, line: Int) -> Pixels {
 
 // Names are normalized, so that an accented letter matches however it was typed.
 pub fn parse_name(word: Str, line: Int) -> Text {
-  if word.chars.any(is_alphanumeric) and word.chars.all(c => is_alphanumeric(c) or c is '-' | '_') {
+  if word.chars.any(is_alphanumeric)
+      and word.chars.all(c => is_alphanumeric(c) or is_connector(c)) {
     return unicode.nfc(word)
   }
 
@@ -25,8 +26,18 @@ pub fn parse_name(word: Str, line: Int) -> Text {
 }
 
 fn is_alphanumeric(c: Char) -> Bool {
-  unicode.is_letter(c) or unicode.category(c) is :decimal_number | :nonspacing_mark | :spacing_mark
+  unicode.is_letter(c)
+    or unicode.category(c) is :decimal_number | :letter_number | :other_number
+    or unicode.category(c) is :nonspacing_mark | :spacing_mark
 }
+
+// The dots are those inside Catalan, Tibetan and Japanese words.
+fn is_connector(c: Char) -> Bool {
+  c is '-' | '_' | '\u{b7}' | '\u{f0b}' | '\u{30fb}' or is_joiner(c)
+}
+
+// The zero-width non-joiner and joiner, which are part of the spelling in Persian and Sinhala.
+pub fn is_joiner(c: Char) -> Bool { c is '\u{200c}' | '\u{200d}' }
 
 test "a name can be in any script" {
   name = each("most-read", "story_2", "tŷ", "खेल", "天気")
