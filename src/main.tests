@@ -1611,3 +1611,24 @@ test "a name can have any number, a joiner or a dot in it" with scenarios {
     """
   expect_report(source, "--width 375", expected)
 }
+
+test "the hint for a heading has max" with scenarios {
+  source = """
+    layout phone 320 mx=400
+    +~~~~~~~~~~~~+
+    | lead h=240 |
+    +~~~~~~~~~~~~+
+    """
+  expect_refusal(source, "stdin:1: expected 'layout NAME WIDTH [gap=N] [margin=N] [max=N]'")
+}
+
+test "the hint for a size has maximums and shapes" with scenarios {
+  source = """
+    layout phone 320
+    +~~~~~~~~~~~~+
+    | lead h<=5  |
+    +~~~~~~~~~~~~+
+    """
+  hint = "write w=N, w>=N, w<=N, h=N or h>=N, or a shape such as h=16:9"
+  expect_refusal(source, "stdin:3: 'h<=5' isn't a size: {hint}")
+}
