@@ -70,4 +70,3 @@
   So a shape can't end in `+0`. The height that a shape gives can be more than 1,000,000,000.
 - A `w<=` can equal the box's minimum, and a `max` its layout's width. A `w<=` on a fixed width or
   under the minimum is a mistake about the whole box, and a malformed shape is one about its own line.
-- A file with no shape or maximum is refused in words that mention neither.

@@ -145,7 +145,10 @@ fn Label.add(edit self, word: Str, line: Int) {
     "w" | "w>" => set_once(edit @width, extent, "width", line)
     "w<" => set_once(edit @max_width, extent.least, "maximum width", line)
     "h" | "h>" => set_once(edit @height, extent, "height", line)
-    else => fail Mistake { line, message: "'{word}' isn't a size: write w=N, w>=N, h=N or h>=N" }
+    else => fail Mistake {
+      line,
+      message: "'{word}' isn't a size: write w=N, w>=N, w<=N, h=N or h>=N, or a shape such as h=16:9",
+    }
   }
 }
 

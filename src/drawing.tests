@@ -48,7 +48,8 @@ test "a stretching width can have one maximum, which isn't under its minimum" {
   expect refusal("a w=5 w<=5 h=9", edge: "-") == "1: a has a fixed width, so it can't have w<=5"
   expect refusal("a w<=5 w<=5 h=9") == "2: a box can have only one maximum width"
   expect refusal("a w<=0 h=9") == "2: '0' isn't a number of pixels from 1 to 1,000,000,000"
-  expect refusal("a h<=9") == "2: 'h<=9' isn't a size: write w=N, w>=N, h=N or h>=N"
+  expect refusal("a h<=9")
+    == "2: 'h<=9' isn't a size: write w=N, w>=N, w<=N, h=N or h>=N, or a shape such as h=16:9"
 }
 
 test "a height can be a shape, which is kept unreduced" {
@@ -102,7 +103,8 @@ test "a label has one name and no unknown words" {
   expect refusal("h=9") == "1: the box at column 1 has no name"
   expect refusal("top story h=9") == "2: a box can have only one name"
   expect refusal("a h=9 h=8") == "2: a box can have only one height"
-  expect refusal("a x=9") == "2: 'x=9' isn't a size: write w=N, w>=N, h=N or h>=N"
+  expect refusal("a x=9")
+    == "2: 'x=9' isn't a size: write w=N, w>=N, w<=N, h=N or h>=N, or a shape such as h=16:9"
   expect refusal("a h=0") == "2: '0' isn't a number of pixels from 1 to 1,000,000,000"
 }
 

@@ -113,7 +113,7 @@ fn Wireframe.add_layout(edit self, take layout: Layout) {
 
 // Reads the words after `layout`.
 fn parse_heading(heading: [Str], line: Int) -> Layout {
-  malformed = Mistake { line, message: "expected 'layout NAME WIDTH [gap=N] [margin=N]'" }
+  malformed = Mistake { line, message: "expected 'layout NAME WIDTH [gap=N] [margin=N] [max=N]'" }
   [name, width, ..] = heading else fail malformed
   var layout = Layout {
     name: words.parse_name(name, line),

@@ -34,7 +34,8 @@ test "a file from Windows reads the same" {
 
 test "a heading has a name, a width and known settings" {
   heading = each("", "a", "a 1 gap", "a 1 pad=2", "a 1 gap=1 gap=2")
-  expect refusal("layout {heading}\n{box}") == "1: expected 'layout NAME WIDTH [gap=N] [margin=N]'"
+  expect refusal("layout {heading}\n{box}")
+    == "1: expected 'layout NAME WIDTH [gap=N] [margin=N] [max=N]'"
 }
 
 test "a layout has one max at most, which isn't under its own width" {
