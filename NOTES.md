@@ -1,15 +1,6 @@
 # Notes
 
 ## Open questions
-- **Where do the pixels that twins free go, if the part that should get them is at its maximum?** The
-  ticket gives them to the first stretching part that isn't a twin, which can break rule 12: on a
-  screen of 1001, the example's `most-read w<=280` would be 281 wide. Here rule 12 wins. That part
-  takes what fits, and the rest go to the next such part, and at last to a blank with no share. If the
-  row doesn't end with one, it's straight after the last twin, and is listed only on screens where it
-  has pixels. A group is held at its maximum as a box is, though rule 12 names only boxes and pages.
-- **Should a story follow the edges of a twin that's drawn above or below it?** Here it doesn't, if
-  their rows are sized alone, so their edges can differ by the pixels that the twins free. Rule 8
-  already leaves such rows out, and README.md now names twins among its limits.
 - **Should stories keep their edges when a sidebar's box joins their column?** Beside a tall box, a
   sidebar's box that's drawn wholly below a story now forms one column with it, as a button does. The
   story then has a stretching blank beside it: in one test it ends at 500, and the story above it at
