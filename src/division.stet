@@ -61,7 +61,7 @@ fn divide_region(boxes: [DrawnBox], region: Rect, page: [DrawnBox], gap: Pixels)
     }
 
     if not is_one_part(blank_weights(bands.map(band => band.span), region.span(axis), axis)) {
-      return group(bands, region, axis, page, gap)
+      return divide_bands(bands, region, axis, page, gap)
     }
   }
 
@@ -233,24 +233,44 @@ fn blank_weights(spans: [Span], region: Span, axis: Axis) -> List<Int> {
 // Whether these are the weights around a single part with no blank, which needs no group.
 fn is_one_part(blanks: [Int]) -> Bool { blanks == [0, 0] }
 
-fn group(bands: [Band], region: Rect, axis: Axis, page: [DrawnBox], gap: Pixels) -> Node
+fn divide_bands(bands: [Band], region: Rect, axis: Axis, page: [DrawnBox], gap: Pixels) -> Node
     fails Interlocked {
   proved require are_cut(bands, axis)
   claim if succeeds { is_permutation(boxes_in(result), boxes_of(bands)) }
   claim if succeeds { is_in_drawn_order(boxes_in(result)) }
   claim if succeeds { is_spaced(result, gap) }
 
-  nodes = bands.map(band => divide_region(band.boxes, region.with_span(axis, band.span), page, gap))
+  var nodes = List<Node>()
+  for index, band in bands {
+    invariant is_permutation(boxes_in_all(nodes), boxes_of(bands[..index]))
+    invariant is_in_drawn_order(boxes_in_all(nodes))
+    invariant nodes.all(node => is_spaced(node, gap))
+
+    nodes.push(divide_region(band.boxes, region.with_span(axis, band.span), page, gap))
+  }
+
   drawn = bands.map(band => band.span)
-  taken = if axis is :across { columns_taken(drawn, nodes, region.across, page) } else { drawn }
-  blanks = blank_weights(taken, region.span(axis), axis)
-  if is_one_part(blanks) { return nodes[0] }
+  blanks = match axis {
+    :down => blank_weights(drawn, region.down, axis)
+    :across => blank_weights(columns_taken(drawn, nodes, region.across, page), region.across, axis)
+  }
+
+  // A box that isn't drawn across its column may still have no blank beside it.
+  if nodes is [only] and is_one_part(blanks) { return only }
+  group(nodes, drawn, blanks, axis, gap)
+}
+
+spec fn boxes_in_all(nodes: [Node]) -> [DrawnBox] { nodes.flat_map(node => boxes_in(node)) }
+
+fn group(take nodes: List<Node>, drawn: [Span], blanks: [Int], axis: Axis, gap: Pixels) -> Node {
+  proved require nodes.all(node => is_spaced(node, gap))
+  claim boxes_in(result) == boxes_in_all(old nodes)
+  claim is_spaced(result, gap)
 
   var parts = List<Part>()
   if blanks[0] > 0 { parts.push(blank(blanks[0])) }
   for index, node in take nodes {
-    invariant is_permutation(parts.flat_map(part => boxes_in_part(part)), boxes_of(bands[..index]))
-    invariant is_in_drawn_order(parts.flat_map(part => boxes_in_part(part)))
+    invariant parts.flat_map(part => boxes_in_part(part)) == boxes_in_all((old nodes)[..index])
     invariant tree.has_gaps(parts, gap)
       and parts.any(part => part.content is :node(_)) == (index > 0)
     invariant every part in parts {
@@ -262,7 +282,7 @@ fn group(bands: [Band], region: Rect, axis: Axis, page: [DrawnBox], gap: Pixels)
     }
 
     extent = node.sizing.extent(axis)
-    weight = if extent.stretches { bands[index].span.length() + drawn_gap(axis) } else { 0 }
+    weight = if extent.stretches { drawn[index].length() + drawn_gap(axis) } else { 0 }
     track = Track { least: extent.least, weight, allowance: gap, most: node.sizing.most(axis) }
     parts.push(Part { track, content: :node(node) })
 
