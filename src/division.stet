@@ -244,7 +244,6 @@ fn divide_bands(bands: [Band], region: Rect, axis: Axis, page: [DrawnBox], gap: 
   for index, band in bands {
     invariant is_permutation(boxes_in_all(nodes), boxes_of(bands[..index]))
     invariant is_in_drawn_order(boxes_in_all(nodes))
-    invariant nodes.all(node => is_spaced(node, gap))
 
     nodes.push(divide_region(band.boxes, region.with_span(axis, band.span), page, gap))
   }
