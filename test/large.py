@@ -122,3 +122,18 @@ for sets in [1, COUNT // 2]:
         assert [box["width"] for box in screen["boxes"]] == equal
         freed = sum(shared) - sum(equal)
         assert screen["rows"][0]["parts"][-1] == {"kind": "blank", "width": freed}
+
+# Each of a sidebar's boxes is drawn at one of forty widths.
+ragged = "layout ragged 1000 gap=3\n"
+for n in range(0, COUNT, 2):
+    inner = 12 + n // 2 % 40
+    edge = f"+{'~' * 12}+ +{'-' * inner}+\n"
+    ragged += edge + f"|{f'b{n} h=9':12}| |{f'b{n + 1} h=9':{inner}}|\n"
+    ragged += f"|{'':12}| |{'w=300':{inner}}|\n" + edge
+[screen] = check(ragged, COUNT, [1280])
+assert {(box["x"], box["width"]) for box in screen["boxes"]} == {(0, 977), (980, 300)}
+
+# Beside a rail, each box is drawn below the last, and further right.
+stairs = [(n, n, 1, 1) for n in range(300)] + [(300, 0, 1, 300)]
+[screen] = check(drawing("stairs", 1000, stairs), len(stairs), [9000])
+assert [box["y"] for box in screen["boxes"]] == [12 * n for n in range(300)] + [0]
