@@ -5,7 +5,9 @@
   sidebar's box that's drawn wholly below a story now forms one column with it, as a button does. The
   story then has a stretching blank beside it: in one test it ends at 500, and the story above it at
   790. Rule 8 already leaves out stories that aren't cut down along their edges, so the rule for
-  columns stands, and README.md names this among the limits.
+  columns stands, and README.md names this among the limits. Such a box is no longer in a sidebar, so
+  rule 14 doesn't cover it: drawing it narrower can move the story's edge, by a pixel of rounding, or
+  by more on a screen where its width holds the column.
 
 ## Rules that must always hold
 1. Boxes never overlap, and never leave the screen.

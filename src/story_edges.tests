@@ -276,6 +276,11 @@ test "stories that form one column with a box below them are sized alone" {
   expect edges_of("NaS/McT/M.T", 900) == [(110, 790), (110, 790)]
 }
 
+test "a box that has joined a story's column moves its edge by being drawn narrower" {
+  expect edges_of("Na../N.SS/Mc../M.TT", 230) == [(110, 143), (110, 143)]
+  expect edges_of("Na../N.SS/Mc../M.T.", 230) == [(110, 143), (110, 155)]
+}
+
 test "a tall box can tie a story to a row that crosses the sidebar" {
   expect edges_of(".aS/dc./dee", 900) == [(400, 790), (303, 596)]
   expect edges_of(".aS/dc./.ee", 900) == [(400, 790), (400, 790)]
