@@ -1,8 +1,7 @@
 // These tests run the real main on a simulated machine.
 import json
 import server/scenarios { CommandResult, run_command, write_file }
-
-const homepage: Str = embed "../examples/homepage.wire"
+import ./commands { expect_refusal, expect_report, homepage, with_tool }
 
 const small = """
   layout wide 600 gap=10 margin=5
@@ -14,22 +13,6 @@ const small = """
       | advert w=301 h=50  |
       +--------------------+
   """
-
-fn with_tool(scene: fn()) {
-  scenarios.run(main, autostart: false, files: [("home", homepage), ("small", small)], scene)
-}
-
-fn expect_report(source: Str, options: Str, expected: Str) {
-  with_tool(() => {
-    expect run_command("- {options}", input: source) == CommandResult { stdout: expected }
-  })
-}
-
-fn expect_refusal(source: Str, message: Str) {
-  with_tool(() => {
-    expect run_command("-", input: source) == CommandResult { exit_code: 1, stderr: message + "\n" }
-  })
-}
 
 test "it writes the order, the layout and the rectangles" with scenarios {
   expected = """
@@ -58,6 +41,7 @@ test "it writes the order, the layout and the rectangles" with scenarios {
 
     """
   with_tool(() => {
+    write_file("small", small)
     expect run_command("small --width 800") == CommandResult { stdout: expected }
     expect run_command("- -w 800", input: small) == CommandResult { stdout: expected }
   })
@@ -91,6 +75,7 @@ test "--json writes the same as JSON" with scenarios {
     `{"kind":"blank","width":245}]}]}]}`,
   ]
   with_tool(() => {
+    write_file("small", small)
     expect run_command("small -w 800 --json")
       == CommandResult { stdout: json.pretty(expected.join("")) + "\n" }
   })
@@ -313,11 +298,8 @@ test "an advert that's centred above a header has to be read before it" with sce
     stdin:2: the layouts contradict each other on the reading order of logo, advert
       phone has logo above advert (line 2)
       desktop has advert above logo (line 12)
-
     """
-  with_tool(() => {
-    expect run_command("-", input: source) == CommandResult { exit_code: 1, stderr: expected }
-  })
+  expect_refusal(source, expected)
 }
 
 test "a row is centred if its blanks differ by one character, but not by two" with scenarios {
@@ -678,11 +660,8 @@ test "a contradiction's line numbers count comments and declarations" with scena
     stdin:4: the layouts contradict each other on the reading order of weather, lead
       phone has weather above lead (line 4)
       desktop has lead left of weather (line 13)
-
     """
-  with_tool(() => {
-    expect run_command("-", input: source) == CommandResult { exit_code: 1, stderr: expected }
-  })
+  expect_refusal(source, expected)
 }
 
 test "a mistake below a comment in a box has its line in the file" with scenarios {
@@ -695,10 +674,7 @@ test "a mistake below a comment in a box has its line in the file" with scenario
     | h=tall     |
     +~~~~~~~~~~~~+
     """
-  expected = "stdin:6: 'tall' isn't a number of pixels from 1 to 1,000,000,000\n"
-  with_tool(() => {
-    expect run_command("-", input: source) == CommandResult { exit_code: 1, stderr: expected }
-  })
+  expect_refusal(source, "stdin:6: 'tall' isn't a number of pixels from 1 to 1,000,000,000")
 }
 
 test "a tab can come before a comment, or at the end of a line" with scenarios {
@@ -1044,10 +1020,7 @@ test "a maximum under a box's minimum is refused, by the box's name" with scenar
     | lead w>=300 w<=200 h=16:9 |
     +~~~~~~~~~~~~~~~~~~~~~~~~~~~+
     """
-  expected = "stdin:2: lead has w<=200, which is under its w>=300\n"
-  with_tool(() => {
-    expect run_command("-", input: source) == CommandResult { exit_code: 1, stderr: expected }
-  })
+  expect_refusal(source, "stdin:2: lead has w<=200, which is under its w>=300")
 }
 
 test "a max under its layout's width is refused, at its line" with scenarios {
@@ -1061,10 +1034,7 @@ test "a max under its layout's width is refused, at its line" with scenarios {
     | lead h=16:9 |
     +~~~~~~~~~~~~~+
     """
-  expected = "stdin:5: layout desktop starts at 1024 px, but has max=1000\n"
-  with_tool(() => {
-    expect run_command("-", input: source) == CommandResult { exit_code: 1, stderr: expected }
-  })
+  expect_refusal(source, "stdin:5: layout desktop starts at 1024 px, but has max=1000")
 }
 
 test "twins are equal, and a blank after them takes the odd pixel" with scenarios {
