@@ -1,5 +1,8 @@
-// Counts the empty columns of random drawings one at a time, to test each row's blanks.
+// Tests each row's blanks, on examples and by counting the empty columns of random drawings.
+import json
 import random
+import server/scenarios
+import ./commands { expect_report }
 import ./division
 import ./drawing { DrawnBox }
 import ./geometry { Rect, Span }
@@ -91,4 +94,75 @@ test "a row's blanks are the empty columns that no box of a neighbour's width sp
 
     expect_blanks(division.divide(page, gap), span_of(page), page)
   }
+}
+
+test "--json describes the blank that ends a fixed group, but not an overflow" with scenarios {
+  source = """
+    layout tablet 600 gap=10
+    +------------+ +---------------+
+    | logo w=100 | | search w=200  |
+    | h=40       | | h=40          |
+    +------------+ +---------------+
+    +~~~~~~~~+ +~~~~~~~~+ +~~~~~~~~+
+    | world  | | sport  | | links  |
+    | h=1:1  | | h=1:1  | | h=100  |
+    |        | |        | | w<=200 |
+    +~~~~~~~~+ +~~~~~~~~+ +~~~~~~~~+
+    """
+  expected = [
+    `{"reading_order":["logo","search","world","sport","links"],`,
+    `"layouts":[{"name":"tablet","width":600,"gap":10,"margin":0,`,
+    `"root":{"kind":"column","min_width":310,"height":null,"parts":[`,
+    `{"kind":"row","width":310,"height":40,"parts":[`,
+    `{"kind":"box","name":"logo","width":100,"height":40},`,
+    `{"kind":"gap","size":10},`,
+    `{"kind":"box","name":"search","width":200,"height":40},`,
+    `{"kind":"blank","share":1}]},`,
+    `{"kind":"gap","size":10},`,
+    `{"kind":"row","min_width":23,"height":null,"parts":[`,
+    `{"kind":"box","name":"world","min_width":1,`,
+    `"height":{"across":1,"down":1,"plus":0},"share":11},`,
+    `{"kind":"gap","size":10},`,
+    `{"kind":"box","name":"sport","min_width":1,`,
+    `"height":{"across":1,"down":1,"plus":0},"share":11},`,
+    `{"kind":"gap","size":10},`,
+    `{"kind":"box","name":"links","min_width":1,"max_width":200,"height":100,"share":11}]},`,
+    `{"kind":"blank","share":1}]}}],`,
+    `"screens":[{"width":800,"height":340,"layout":"tablet","boxes":[`,
+    `{"name":"logo","x":0,"y":0,"width":100,"height":40},`,
+    `{"name":"search","x":110,"y":0,"width":200,"height":40},`,
+    `{"name":"world","x":0,"y":50,"width":290,"height":290},`,
+    `{"name":"sport","x":300,"y":50,"width":290,"height":290},`,
+    `{"name":"links","x":600,"y":50,"width":200,"height":100}],`,
+    `"rows":[{"x":0,"y":0,"width":800,"height":40,"parts":[`,
+    `{"kind":"box","name":"logo","width":100},`,
+    `{"kind":"gap","width":10},`,
+    `{"kind":"box","name":"search","width":200},`,
+    `{"kind":"blank","width":490}]},`,
+    `{"x":0,"y":50,"width":800,"height":290,"parts":[`,
+    `{"kind":"box","name":"world","width":290},`,
+    `{"kind":"gap","width":10},`,
+    `{"kind":"box","name":"sport","width":290},`,
+    `{"kind":"gap","width":10},`,
+    `{"kind":"box","name":"links","width":200}]}]},`,
+    `{"width":801,"height":340,"layout":"tablet","boxes":[`,
+    `{"name":"logo","x":0,"y":0,"width":100,"height":40},`,
+    `{"name":"search","x":110,"y":0,"width":200,"height":40},`,
+    `{"name":"world","x":0,"y":50,"width":290,"height":290},`,
+    `{"name":"sport","x":300,"y":50,"width":290,"height":290},`,
+    `{"name":"links","x":601,"y":50,"width":200,"height":100}],`,
+    `"rows":[{"x":0,"y":0,"width":801,"height":40,"parts":[`,
+    `{"kind":"box","name":"logo","width":100},`,
+    `{"kind":"gap","width":10},`,
+    `{"kind":"box","name":"search","width":200},`,
+    `{"kind":"blank","width":491}]},`,
+    `{"x":0,"y":50,"width":801,"height":290,"parts":[`,
+    `{"kind":"box","name":"world","width":290},`,
+    `{"kind":"gap","width":10},`,
+    `{"kind":"box","name":"sport","width":290},`,
+    `{"kind":"blank","width":1},`,
+    `{"kind":"gap","width":10},`,
+    `{"kind":"box","name":"links","width":200}]}]}]}`,
+  ]
+  expect_report(source, "--width 800 --width 801 --json", json.pretty(expected.join("")) + "\n")
 }

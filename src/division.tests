@@ -1,3 +1,5 @@
+import server/scenarios
+import ./commands { expect_refusal }
 import ./sketches { numbered, sketched_boxes }
 
 // Writes a blank as _ and an overflow as ?, and leaves out the gaps.
@@ -162,4 +164,26 @@ test "an overflow follows the last twin if the other stretching parts all have m
 
 test "only the boxes of a pinwheel are blamed for it" {
   expect divided("xxx/aab/ceb/cdd") fails Interlocked { names: ["a", "b", "c", "e", "d"] }
+}
+
+test "a pinwheel is refused, by the names of just its own boxes" with scenarios {
+  source = """
+    layout desktop 900
+    +~~~~~~~~~~~~~~~~~~~~~~~~~+
+    | top h=9                 |
+    +~~~~~~~~~~~~~~~~~~~~~~~~~+
+    +~~~~~~~~~~~~~~~~+ +~~~~~~+
+    | a h=9          | | b    |
+    +~~~~~~~~~~~~~~~~+ | h=9  |
+    +~~~~~~+ +~~~~~~~+ |      |
+    | c    | | d h=9 | |      |
+    | h=9  | +~~~~~~~+ +~~~~~~+
+    |      | +~~~~~~~~~~~~~~~~+
+    |      | | e h=9          |
+    +~~~~~~+ +~~~~~~~~~~~~~~~~+
+    """
+  expect_refusal(
+    source,
+    "stdin:1: layout desktop has boxes that no straight cut can separate: a, b, c, d, e",
+  )
 }

@@ -1,3 +1,5 @@
+import server/scenarios
+import ./commands { expect_refusal }
 import ./sketches { ranked_boxes }
 
 test "boxes are matched by name, and listed as the narrowest layout draws them" {
@@ -18,4 +20,15 @@ test "every box is required in every layout, unless it's optional" {
 
 test "a box that's declared required is missed even if no layout has it" {
   expect missing(["a", "a"], [("z", :required)]) == ["z0", "z1"]
+}
+
+test "a required box that no layout has is refused" with scenarios {
+  source = """
+    required masthead
+    layout phone 320
+    +~~~~~~~~~~~~+
+    | lead h=240 |
+    +~~~~~~~~~~~~+
+    """
+  expect_refusal(source, "stdin:2: layout phone is missing the required box masthead")
 }

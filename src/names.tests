@@ -1,6 +1,8 @@
 // Tries every character in a name, and draws the odd ones at every place in a label.
 import json { Json }
 import unicode
+import server/scenarios
+import ./commands { expect_report }
 import ./json_report
 import ./mistake { Mistake }
 import ./page
@@ -74,4 +76,33 @@ test "a joiner outside a label is refused" {
   expect wireframe.parse(source.replace_first(mark, mark[..1] + joiner + mark[1..])) fails Mistake {
     ..,
   }
+}
+
+test "a joiner straight after a box's left side starts its name" with scenarios {
+  source = """
+    layout phone 320 gap=8
+    +~~~~~~~~~~~~+
+    |\u{200c}news h=100  |
+    +~~~~~~~~~~~~+
+    +~~~~~~~~~~~~+
+    |news h=60   |
+    +~~~~~~~~~~~~+
+    """
+  expected = """
+    reading order
+      1. \u{200c}news
+      2. news
+
+    layout phone 320 gap=8 margin=0
+      column w>=1 h=168
+        box \u{200c}news w>=1 h=100
+        box news w>=1 h=60
+
+    screen 375 x 168 (phone)
+      box   x    y  width  height
+      \u{200c}news  0    0    375     100
+      news  0  108    375      60
+
+    """
+  expect_report(source, "--width 375", expected)
 }

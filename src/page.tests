@@ -1,3 +1,5 @@
+import server/scenarios
+import ./commands { expect_report }
 import ./sketches { sketch }
 
 fn compiled(phone: Str, desktop: Str) -> Page {
@@ -67,4 +69,75 @@ test "a layout has to fit its own width" {
 test "a pinwheel is an error" {
   expect mistakes_in("abcde", "aab/cdb/cee")
     == ["7: layout desktop has boxes that no straight cut can separate: a, b, c, d, e"]
+}
+
+test "layouts can be written in any order, and the narrowest also serves smaller screens"
+    with scenarios {
+  source = """
+    optional advert
+    layout desktop 900 gap=10 margin=5
+    +~~~~~~~~~~~~+ +---------------+
+    | lead h=300 | | weather       |
+    |            | | w=300 h=100   |
+    |            | +---------------+
+    |            | +---------------+
+    +~~~~~~~~~~~~+ | advert        |
+    +~~~~~~~~~~~~+ | w=300 h=250   |
+    | world h=90 | |               |
+    +~~~~~~~~~~~~+ +---------------+
+    layout phone 320 gap=8
+    +~~~~~~~~~~~~~~+
+    | lead h=200   |
+    +~~~~~~~~~~~~~~+
+    +~~~~~~~~~~~~~~+
+    | weather h=64 |
+    +~~~~~~~~~~~~~~+
+    +~~~~~~~~~~~~~~+
+    | world h=90   |
+    +~~~~~~~~~~~~~~+
+    """
+  expected = """
+    reading order
+      1. lead
+      2. weather
+      3. world
+      4. advert
+
+    layout phone 320 gap=8 margin=0
+      column w>=1 h=370
+        box lead w>=1 h=200
+        box weather w>=1 h=64
+        box world w>=1 h=90
+
+    layout desktop 900 gap=10 margin=5
+      row w>=311 h=400
+        column w>=1 h=400
+          box lead w>=1 h=300
+          box world w>=1 h=90
+        column w=300 h=360
+          box weather w=300 h=100
+          box advert w=300 h=250
+
+    screen 900 x 410 (desktop)
+      box        x    y  width  height
+      lead       5    5    580     300
+      weather  595    5    300     100
+      world      5  315    580      90
+      advert   595  115    300     250
+      row at 5,5: group 580 + gap 10 + group 300 = 890
+
+    screen 280 x 370 (phone)
+      box      x    y  width  height
+      lead     0    0    280     200
+      weather  0  208    280      64
+      world    0  280    280      90
+
+    screen 899 x 370 (phone)
+      box      x    y  width  height
+      lead     0    0    899     200
+      weather  0  208    899      64
+      world    0  280    899      90
+
+    """
+  expect_report(source, "--width 900 --width 280 --width 899", expected)
 }

@@ -1,6 +1,8 @@
 // Draws several stories to a row and several boxes to a sidebar, to test that stories which are
 // drawn with the same edges have the same edges on the screen.
 import random
+import server/scenarios
+import ./commands { expect_report }
 import ./division
 import ./drawing { Aspect, DrawnBox }
 import ./geometry { Rect, Span }
@@ -284,4 +286,62 @@ test "a box that has joined a story's column moves its edge by being drawn narro
 test "a tall box can tie a story to a row that crosses the sidebar" {
   expect edges_of(".aS/dc./dee", 900) == [(400, 790), (303, 596)]
   expect edges_of(".aS/dc./.ee", 900) == [(400, 790), (400, 790)]
+}
+
+test "a sidebar's box that's drawn wholly below a story joins its column" with scenarios {
+  source = """
+    layout desktop 1000 gap=10
+    +--------+ +~~~~~~~~~~~~~~~~~~+ +---------+
+    | nav    | | lead             | | weather |
+    | w=160  | | h=200            | | w=300   |
+    | h=200  | |                  | | h=100   |
+    +--------+ +~~~~~~~~~~~~~~~~~~+ +---------+
+    +--------+ +~~~~~~~~~~~~~~~~~~+
+    | topics | | world h=100      |
+    | w=160  | +~~~~~~~~~~~~~~~~~~+
+    | h=400  |                      +---------+
+    |        |                      | ad h=90 |
+    |        |                      | w=300   |
+    +--------+                      +---------+
+    """
+  expected = """
+    reading order
+      1. nav
+      2. lead
+      3. weather
+      4. topics
+      5. world
+      6. ad
+
+    layout desktop 1000 gap=10 margin=0
+      column w>=481 h=610
+        row w>=481 h=200
+          box nav w=160 h=200
+          box lead w>=1 h=200
+          box weather w=300 h=100
+        row w>=470 h=400
+          box topics w=160 h=400
+          column w>=300 h=200
+            row w>=1 h=100
+              box world w>=1 h=100 share=21
+              blank share=12
+            row w=300 h=90
+              blank
+              box ad w=300 h=90
+
+    screen 1280 x 610 (desktop)
+      box        x    y  width  height
+      nav        0    0    160     200
+      lead     170    0    800     200
+      weather  980    0    300     100
+      topics     0  210    160     400
+      world    170  210    702     100
+      ad       980  320    300      90
+      row at 0,0: nav 160 + gap 10 + lead 800 + gap 10 + weather 300 = 1280
+      row at 0,210: topics 160 + gap 10 + group 1110 = 1280
+      row at 170,210: world 702 + blank 408 = 1110
+      row at 170,320: blank 810 + ad 300 = 1110
+
+    """
+  expect_report(source, "--width 1280", expected)
 }

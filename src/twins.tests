@@ -1,3 +1,5 @@
+import server/scenarios
+import ./commands { expect_report }
 import ./drawing { Aspect, DrawnBox, Extent, Sizing }
 import ./geometry { Rect, Span }
 import ./tracks { Track }
@@ -61,4 +63,59 @@ test "a part takes only the pixels that fit under its maximum, and passes the ot
   expect equalize(parts, [50, 51, 51, 50, 59, 0]) == [50, 50, 50, 52, 59, 0]
   expect equalize(parts, [50, 51, 51, 51, 59, 0]) == [50, 50, 50, 52, 60, 0]
   expect equalize(parts, [50, 51, 51, 52, 59, 0]) == [50, 50, 50, 52, 60, 1]
+}
+
+test "a twin's pixel goes to a box until it's at its maximum, and then to a blank" with scenarios {
+  source = """
+    layout tablet 600 gap=10
+    +~~~~~~~~+ +~~~~~~~~+ +~~~~~~~~+
+    | world  | | sport  | | links  |
+    | h=1:1  | | h=1:1  | | h=100  |
+    |        | |        | | w<=200 |
+    +~~~~~~~~+ +~~~~~~~~+ +~~~~~~~~+
+    +~~~~~~~~~~~~~~~~~~~~~~~~~~~~~~+
+    | footer h=40                  |
+    +~~~~~~~~~~~~~~~~~~~~~~~~~~~~~~+
+    """
+  expected = """
+    reading order
+      1. world
+      2. sport
+      3. links
+      4. footer
+
+    layout tablet 600 gap=10 margin=0
+      column w>=23 h=auto
+        row w>=23 h=auto
+          box world w>=1 h=1:1 share=11
+          box sport w>=1 h=1:1 share=11
+          box links w>=1 w<=200 h=100 share=11
+        box footer w>=1 h=40
+
+    screen 600 x 243 (tablet)
+      box       x    y  width  height
+      world     0    0    193     193
+      sport   203    0    193     193
+      links   406    0    194     100
+      footer    0  203    600      40
+      row at 0,0: world 193 + gap 10 + sport 193 + gap 10 + links 194 = 600
+
+    screen 800 x 340 (tablet)
+      box       x    y  width  height
+      world     0    0    290     290
+      sport   300    0    290     290
+      links   600    0    200     100
+      footer    0  300    800      40
+      row at 0,0: world 290 + gap 10 + sport 290 + gap 10 + links 200 = 800
+
+    screen 801 x 340 (tablet)
+      box       x    y  width  height
+      world     0    0    290     290
+      sport   300    0    290     290
+      links   601    0    200     100
+      footer    0  300    801      40
+      row at 0,0: world 290 + gap 10 + sport 290 + blank 1 + gap 10 + links 200 = 801
+
+    """
+  expect_report(source, "--width 600 --width 800 --width 801", expected)
 }
