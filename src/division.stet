@@ -2,7 +2,7 @@
 import ./drawing { DrawnBox, Extent }
 import ./geometry { Axis, Rect, Span }
 import ./tracks { Track }
-import ./tree { Content, Node, Part, boxes_in, boxes_in_part, is_spaced }
+import ./tree { Blank, Node, Part, boxes_in, boxes_in_part, is_spaced }
 import ./twins
 import ./words { Pixels }
 
@@ -267,7 +267,6 @@ fn group(take nodes: List<Node>, drawn: [Span], blanks: [Int], axis: Axis, gap: 
   claim is_spaced(result, gap)
 
   var parts = List<Part>()
-  if blanks[0] > 0 { parts.push(blank(blanks[0])) }
   for index, node in take nodes {
     invariant parts.flat_map(part => boxes_in_part(part)) == boxes_in_all((old nodes)[..index])
     invariant tree.has_gaps(parts, gap)
@@ -276,6 +275,7 @@ fn group(take nodes: List<Node>, drawn: [Span], blanks: [Int], axis: Axis, gap: 
       if part.content is :node(inner) { is_spaced(inner, gap) }
     }
 
+    if blanks[index] > 0 { parts.push(blank(:drawn, blanks[index])) }
     if index > 0 {
       parts.push(Part { track: Track { least: gap }, content: :gap })
     }
@@ -284,27 +284,30 @@ fn group(take nodes: List<Node>, drawn: [Span], blanks: [Int], axis: Axis, gap: 
     weight = if extent.stretches { drawn[index].length() + drawn_gap(axis) } else { 0 }
     track = Track { least: extent.least, weight, allowance: gap, most: node.sizing.most(axis) }
     parts.push(Part { track, content: :node(node) })
-
-    if blanks[index + 1] > 0 { parts.push(blank(blanks[index + 1])) }
   }
 
   // Something has to take the spare pixels.
+  last = blanks[drawn.size]
   if parts.all(part => part.track.weight == 0) {
-    parts.push(blank(1))
+    parts.push(if last > 0 { blank(:trailing, last) } else { blank(:filler, 1) })
+  } else if last > 0 {
+    parts.push(blank(:drawn, last))
   } else if axis is :across and tree.row_maximum(parts) is not none {
-    insert_rest(edit parts, parts.size, :blank)
-  } else if axis is :across and twins.blank_for(parts) is some((at, content)) {
-    insert_rest(edit parts, at, content)
+    insert_rest(edit parts, parts.size, :rest)
+  } else if axis is :across and twins.blank_for(parts) is some((at, kind)) {
+    insert_rest(edit parts, at, kind)
   }
 
   Node.of_parts(axis, parts)
 }
 
-fn blank(weight: Size) -> Part { Part { track: Track { least: 0, weight }, content: :blank } }
+fn blank(kind: Blank, weight: Size) -> Part {
+  Part { track: Track { least: 0, weight }, content: :blank(kind) }
+}
 
 // Adds a blank with no share, which takes the pixels that no other part can.
-fn insert_rest(edit parts: List<Part>, at: Int, take content: Content) {
-  proved require content is :blank | :overflow
+fn insert_rest(edit parts: List<Part>, at: Int, kind: Blank) {
+  proved require kind is :rest | :overflow
   proved require at == parts.size or (0 < at < parts.size and parts[at - 1].content is :node(_))
   claim parts.flat_map(part => boxes_in_part(part))
     == (old parts).flat_map(part => boxes_in_part(part))
@@ -312,5 +315,5 @@ fn insert_rest(edit parts: List<Part>, at: Int, take content: Content) {
     if tree.are_all_spaced(old parts, gap) { tree.are_all_spaced(parts, gap) }
   }
 
-  parts.insert(at, Part { track: Track { least: 0, takes_rest: true }, content })
+  parts.insert(at, Part { track: Track { least: 0, takes_rest: true }, content: :blank(kind) })
 }

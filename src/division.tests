@@ -11,8 +11,8 @@ fn shorthand(node: Node) -> Text {
       for part in parts {
         match part.content {
           :node(inner) => texts.push(shorthand(inner))
-          :blank => texts.push("_")
-          :overflow => texts.push("?")
+          :blank(:overflow) => texts.push("?")
+          :blank(_) => texts.push("_")
           :gap => {}
         }
       }

@@ -44,10 +44,14 @@ fn put_node(edit out: Encoder, node: Node) {
   put_height(edit out, node)
   if node.shape is :group(_, parts) {
     // Filtering the parts themselves would copy all that's nested in them.
-    described =
-      List.filled_by(parts.size, at => at).filter(at => parts[at].content is not :overflow)
+    described = List.filled_by(parts.size, at => at).filter(at => is_described(parts[at]))
     put_objects(edit out, "parts", described, (edit item, at) => put_part(edit item, parts[at]))
   }
+}
+
+fn is_described(part: Part) -> Bool {
+  :blank(kind) = part.content else return true
+  kind.is_in_json
 }
 
 fn extent_name(name: Str, extent: Extent) -> Text {
@@ -69,7 +73,7 @@ fn put_height(edit out: Encoder, node: Node) {
 fn put_part(edit out: Encoder, part: Part) {
   match part.content {
     :node(node) => put_node(edit out, node)
-    :blank | :overflow => put_text(edit out, "kind", "blank")
+    :blank(_) => put_text(edit out, "kind", "blank")
     :gap => {
       put_text(edit out, "kind", "gap")
       put_int(edit out, "size", part.track.least)

@@ -4,29 +4,33 @@ import ./geometry { Axis, Rect, Span }
 import ./measure { Measure }
 import ./row_rules { edge, fills, row_count }
 import ./tracks { Track }
-import ./tree { Node, Part, boxes_in, boxes_in_part, is_spaced }
+import ./tree { Blank, Node, Part, boxes_in, boxes_in_part, is_spaced }
 import ./words { Pixels }
 
 pub data PlacedBox { drawn: DrawnBox, area: Rect }
 
-pub type Role = box(Text) | group | gap | blank | overflow
+pub type Role = box(Text) | group | gap | blank(Blank)
 
 pub fn Role.kind(self) -> Str {
   match self {
     :box(_) => "box"
     :group => "group"
     :gap => "gap"
-    :blank | :overflow => "blank"
+    :blank(_) => "blank"
   }
 }
 
 pub data Piece { role: Role, width: Int }
+
+fn Piece.is_listed(self) -> Bool {
+  :blank(kind) = @role else return true
+  kind.is_listed_when_empty or @width != 0
+}
+
 pub data PlacedRow { area: Rect, pieces: List<Piece> }
 
 // The pieces that a report lists.
-pub fn PlacedRow.listed(self) -> List<Piece> {
-  @pieces.filter(piece => piece.role is not :overflow or piece.width != 0)
-}
+pub fn PlacedRow.listed(self) -> List<Piece> { @pieces.filter(piece => piece.is_listed()) }
 
 pub data Placement { boxes: List<PlacedBox> = [], rows: List<PlacedRow> = [] }
 
@@ -288,7 +292,6 @@ fn role(part: Part) -> Role {
   match part.content {
     :node(node) => if node.shape is :box(box) { :box(box.name) } else { :group }
     :gap => :gap
-    :blank => :blank
-    :overflow => :overflow
+    :blank(kind) => :blank(kind)
   }
 }

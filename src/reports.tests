@@ -45,7 +45,7 @@ fn json_piece(piece: Piece) -> JsonPiece {
     :box(name) => JsonPiece { kind: "box", name, width: piece.width }
     :group => JsonPiece { kind: "group", width: piece.width }
     :gap => JsonPiece { kind: "gap", width: piece.width }
-    :blank | :overflow => JsonPiece { kind: "blank", width: piece.width }
+    :blank(_) => JsonPiece { kind: "blank", width: piece.width }
   }
 }
 
@@ -57,7 +57,9 @@ fn json_screen(screen: Screen, reading_order: [Text]) -> JsonScreen {
 
   rows = screen.placement.rows.map(row => JsonArea {
     ..json_area(row.area),
-    parts: row.pieces.filter(piece => piece != Piece { role: :overflow, width: 0 }).map(json_piece),
+    parts: row.pieces
+      .filter(piece => piece != Piece { role: :blank(:overflow), width: 0 })
+      .map(json_piece),
   })
 
   JsonScreen { width: screen.width, height: screen.height, layout: screen.layout, boxes, rows }

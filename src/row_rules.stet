@@ -76,8 +76,7 @@ pub spec fn names(role: Role, part: Part) -> Bool {
       :group(_, _) => role is :group
     }
     :gap => role is :gap
-    :blank => role is :blank
-    :overflow => role is :overflow
+    :blank(kind) => role == :blank(kind)
   }
 }
 

@@ -32,15 +32,12 @@ fn add_node(edit out: Text, node: Node, depth: Int, suffix: Str) {
 
 fn add_parts(edit out: Text, parts: [Part], depth: Int) {
   is_shared = parts.count(part => part.track.weight > 0) > 1
-  for index, part in parts {
+  for part in parts {
     suffix = if is_shared and part.track.weight > 0 { " share={part.track.weight}" } else { "" }
     match part.content {
       :node(node) => add_node(edit out, node, depth, suffix)
-      // It goes without saying that pixels which nothing takes are left at the end.
-      :blank => if not part.track.takes_rest and (is_shared or index < parts.size - 1) {
-        out += "{"  ".repeat(depth)}blank{suffix}\n"
-      }
-      :gap | :overflow => {}
+      :blank(kind) => if kind.is_in_text { out += "{"  ".repeat(depth)}blank{suffix}\n" }
+      :gap => {}
     }
   }
 }

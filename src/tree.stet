@@ -8,10 +8,26 @@ pub type Shape = box(DrawnBox) | group(axis: Axis, parts: List<Part>)
 
 pub data Part { track: Track, content: Content }
 
-// A gap separates two nodes and never changes. A blank is empty space that stretches. An
-// overflow is a blank that's only there on screens where maximums leave no other room for the
-// pixels that twins free.
-pub type Content = node(Node) | gap | blank | overflow
+// A gap separates two nodes and never changes. A blank is empty space that depends on the screen.
+pub type Content = node(Node) | gap | blank(Blank)
+
+// The kinds of blank, and whether each is in the text description, in the JSON description, and in
+// a screen's rows when it has no pixels. A screen lists every blank that has some.
+pub table Blank | is_in_text: Bool | is_in_json: Bool | is_listed_when_empty: Bool {
+  // It was drawn, and has a share like a box.
+  drawn         | true             | true             | true
+  // It was drawn at the end of a group in which nothing else stretches. In the text, it goes
+  // without saying that the spare pixels are left there.
+  trailing      | false            | true             | true
+  // It's added at the end of a group in which nothing stretches, with a share of 1.
+  filler        | false            | true             | true
+  // It's added at the end of a row with a maximum, or after twins that are all that stretches in
+  // their row. It has no share, and takes the pixels that no other part can.
+  rest          | false            | true             | true
+  // It's added after twins whose row has other stretching parts, all with maximums. It has no
+  // share, and takes the pixels that the twins free once those parts are full.
+  overflow      | false            | false            | false
+}
 
 pub type Node {
   pub readonly sizing: Sizing,
@@ -104,7 +120,7 @@ pub spec fn Part.asks_for_its_size(self, axis: Axis) -> Bool {
       and (node.sizing.extent(axis).stretches or @track.weight == 0)
       and @track.most == node.sizing.most(axis)
       and not @track.takes_rest
-    :blank | :overflow => @track.least == 0
+    :blank(_) => @track.least == 0
     :gap => not @track.takes_rest
   }
 }

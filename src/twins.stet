@@ -1,7 +1,7 @@
 // Keeps twins equally wide. They're the stretching boxes or groups of one row that each have a
 // shape in them, and have the same share and the same limits on their widths.
 import ./tracks { Length }
-import ./tree { Content, Part }
+import ./tree { Blank, Part }
 
 // Whether two different parts of a row would be twins.
 spec fn are_alike(a: Part, b: Part) -> Bool {
@@ -58,21 +58,19 @@ fn find(parts: [Part]) -> List<Bool> {
 
 // The blank that a row needs for the pixels that its twins free, and where it goes. Returns none if
 // there are no twins, or another part always has room.
-pub fn blank_for(parts: [Part]) -> (Int, Content)? {
-  claim if result is some((at, content)) {
-    has_twin(parts, at - 1) and content is :blank | :overflow
-  }
+pub fn blank_for(parts: [Part]) -> (Int, Blank)? {
+  claim if result is some((at, kind)) { has_twin(parts, at - 1) and kind is :rest | :overflow }
 
   is_twin = find(parts)
   last = try is_twin.find_last_where(each => each)
-  var content = Content.blank
+  var kind = Blank.rest
   for at, part in parts {
     if part.track.weight == 0 or is_twin[at] { continue }
     if part.track.most is none { return none }
-    content = :overflow
+    kind = :overflow
   }
 
-  (last + 1, content)
+  (last + 1, kind)
 }
 
 // Takes a row's widths as they were shared out, and returns them with each set of twins equal.

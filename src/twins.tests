@@ -25,11 +25,11 @@ fn picture(weight: Size, least: Size = 1, most: Size? = none) -> Part {
 }
 
 fn drawn_blank() -> Part {
-  Part { track: Track { least: 0, weight: 5 }, content: :blank }
+  Part { track: Track { least: 0, weight: 5 }, content: :blank(:drawn) }
 }
 
 fn rest_blank() -> Part {
-  Part { track: Track { least: 0, takes_rest: true }, content: :blank }
+  Part { track: Track { least: 0, takes_rest: true }, content: :blank(:rest) }
 }
 
 test "twins can have different shapes, and needn't be neighbours" {
