@@ -4,10 +4,8 @@ import random
 import server/scenarios
 import ./commands { expect_report }
 import ./division
-import ./drawing { DrawnBox }
-import ./geometry { Rect, Span }
+import ./geometry { Rect }
 import ./random_pages { random_areas, random_sizing }
-import ./tree { Node }
 
 const pages_per_seed = 30
 const gap = 10
@@ -18,9 +16,9 @@ fn span_of(boxes: [DrawnBox]) -> Span {
 }
 
 // Whether the column is above or below a box that has the part's fixed width, and all its columns.
-fn is_spoken_for(column: Int, part: Node, page: [DrawnBox]) -> Bool {
+fn is_spoken_for(column: Int, part: Node, all_boxes: [DrawnBox]) -> Bool {
   own = span_of(part.boxes())
-  not part.sizing.width.stretches and page.any(box => {
+  not part.sizing.width.stretches and all_boxes.any(box => {
     Span { start, end } = box.area.across
     box.sizing.width == part.sizing.width
       and [column, own.start, own.end - 1].all(each => start <= each < end)
@@ -28,7 +26,7 @@ fn is_spoken_for(column: Int, part: Node, page: [DrawnBox]) -> Bool {
 }
 
 // README.md's rule. Gives the share of the blank before each part and after the last, or 0.
-fn plain_shares(row: [Node], width: Span, page: [DrawnBox]) -> List<Int> {
+fn plain_shares(row: [Node], width: Span, all_boxes: [DrawnBox]) -> List<Int> {
   spans = row.map(part => span_of(part.boxes()))
   (left, right) = (spans[0].start - width.start, width.end - spans[row.size - 1].end)
   is_centred = left >= 3 and right >= 3 and left - 1 <= right <= left + 1
@@ -38,7 +36,7 @@ fn plain_shares(row: [Node], width: Span, page: [DrawnBox]) -> List<Int> {
     if spans.any(span => span.start <= column < span.end) { continue }
     at = spans.count(span => span.end <= column)
     neighbours = row[max(at - 1, 0)..min(at + 1, row.size)]
-    if is_centred or not neighbours.any(part => is_spoken_for(column, part, page)) {
+    if is_centred or not neighbours.any(part => is_spoken_for(column, part, all_boxes)) {
       empty[at] += 1
     }
   }
@@ -50,16 +48,16 @@ fn plain_shares(row: [Node], width: Span, page: [DrawnBox]) -> List<Int> {
   })
 }
 
-fn expect_blanks(node: Node, width: Span, page: [DrawnBox]) {
+fn expect_blanks(node: Node, width: Span, all_boxes: [DrawnBox]) {
   :group(axis, parts) = node.shape else {
-    expect plain_shares([node], width, page) == [0, 0]
+    expect plain_shares([node], width, all_boxes) == [0, 0]
     return
   }
 
   var inner = List<Node>(), shares: List<Int> = [0]
   for part in parts {
     if part.content is :node(each) {
-      expect_blanks(each, if axis is :across { span_of(each.boxes()) } else { width }, page)
+      expect_blanks(each, if axis is :across { span_of(each.boxes()) } else { width }, all_boxes)
       inner.push(each)
       shares.push(0)
     } else if part.track.weight > 1 {
@@ -69,7 +67,7 @@ fn expect_blanks(node: Node, width: Span, page: [DrawnBox]) {
   }
 
   if axis is :across {
-    expect shares == plain_shares(inner, width, page)
+    expect shares == plain_shares(inner, width, all_boxes)
     expect inner.size > 1 or shares != [0, 0]
   }
 }
@@ -85,14 +83,14 @@ test "a row's blanks are the empty columns that no box of a neighbour's width sp
     }
 
     // Two narrow boxes and a gap are as wide as a wide one.
-    var page = List<DrawnBox>()
+    var all_boxes = List<DrawnBox>()
     for at, area in random_areas(edit rng, sheet, 2 + rng.below(14)) {
       var sizing = random_sizing(edit rng, rng.below(4) == 0)
       sizing.width.least = if rng.below(2) == 0 { 100 } else { 200 + gap }
-      page.push(DrawnBox { name: "box-{at}", line: area.down.start, area, sizing })
+      all_boxes.push(DrawnBox { name: "box-{at}", line: area.down.start, area, sizing })
     }
 
-    expect_blanks(division.divide(page, gap), span_of(page), page)
+    expect_blanks(division.divide(all_boxes, gap), span_of(all_boxes), all_boxes)
   }
 }
 

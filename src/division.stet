@@ -1,26 +1,16 @@
 // Divides a drawing into nested rows and columns, by straight cuts that cross no box.
-import ./drawing { DrawnBox, Extent }
+import ./blanks
+import ./drawing { DrawnBox }
 import ./geometry { Axis, Rect, Span }
-import ./tracks { Track }
-import ./tree { Blank, Node, Part, boxes_in, boxes_in_part, is_spaced }
-import ./twins
+import ./groups { boxes_in_all }
+import ./tree { Node, boxes_in, is_spaced }
 import ./words { Pixels }
 
 // Boxes that no straight cut can separate, as in a pinwheel.
 pub data Interlocked { names: List<Text> }
 
-// Empty space counts as a blank if the smallest box would fit in it. Anything less is just a gap.
-const least_blank = 3
-
-// The characters by which a centred row's blanks may differ, and so may edges that line up.
-const centring_tolerance = 1
+// The characters by which edges that line up may differ.
 const edge_tolerance = 2
-
-// The characters that people leave between boxes, which stand for the layout's gap.
-table drawn_gap(axis: Axis) -> Int {
-  :across => 1
-  :down   => 0
-}
 
 pub fn divide(boxes: [DrawnBox], gap: Pixels) -> Node {
   require not boxes.is_empty()
@@ -46,8 +36,8 @@ fn bounds_of(boxes: [DrawnBox]) -> Rect {
   bounds
 }
 
-// `page` has all of the drawing's boxes, and `boxes` those in the region.
-fn divide_region(boxes: [DrawnBox], region: Rect, page: [DrawnBox], gap: Pixels) -> Node
+// `boxes` are those in the region, and `all_boxes` those in the whole drawing.
+fn divide_region(boxes: [DrawnBox], region: Rect, all_boxes: [DrawnBox], gap: Pixels) -> Node
     fails Interlocked {
   claim if succeeds { is_permutation(boxes_in(result), boxes) }
   claim if succeeds { is_in_drawn_order(boxes_in(result)) }
@@ -60,13 +50,20 @@ fn divide_region(boxes: [DrawnBox], region: Rect, page: [DrawnBox], gap: Pixels)
       :across => join_staggered(bands_of(boxes, :across))
     }
 
-    if not is_one_part(blank_weights(bands.map(band => band.span), region.span(axis), axis)) {
-      return divide_bands(bands, region, axis, page, gap)
+    if has_cut(bands, region.span(axis)) {
+      return divide_bands(bands, region, axis, all_boxes, gap)
     }
   }
 
   [box] = boxes else fail Interlocked { names: boxes.map(each => each.name) }
   Node.of_box(box)
+}
+
+// A cut runs between two bands, or between a band and empty space that has room for a blank. This
+// only chooses the axis. Whether that space is a blank can't be known until the band is divided.
+fn has_cut(bands: [Band], region: Span) -> Bool {
+  [only] = bands else return true
+  blanks.fits_in(only.span.start - region.start) or blanks.fits_in(region.end - only.span.end)
 }
 
 // The boxes between one cut and the next.
@@ -154,12 +151,7 @@ fn lacks_sidebar(row: Band, columns: [Band]) -> Bool {
 // A centred row belongs to the whole width, unless it lines up, as a story between sidebars does.
 fn stands_alone(row: Band, other: Band, width: Span) -> Bool {
   ends = bounds_of(row.boxes).across
-  is_centred(ends, width) and not lines_up(ends, other)
-}
-
-fn is_centred(ends: Span, width: Span) -> Bool {
-  (left, right) = (ends.start - width.start, width.end - ends.end)
-  min(left, right) >= least_blank and (left - right).abs() <= centring_tolerance
+  blanks.is_centred(ends, width) and not lines_up(ends, other)
 }
 
 fn lines_up(ends: Span, other: Band) -> Bool {
@@ -199,41 +191,7 @@ fn Band.reaches(self, row: Band) -> Bool { @boxes.any(box => box.area.down.overl
 
 fn Band.widens(self) -> Bool { @boxes.any(box => box.sizing.width.stretches) }
 
-// The columns that each of a row's parts stands for. A centred row keeps its blanks.
-fn columns_taken(drawn: [Span], nodes: [Node], width: Span, page: [DrawnBox]) -> List<Span> {
-  if is_centred(drawn[0].joined(drawn[drawn.size - 1]), width) { return drawn }
-  List.filled_by(drawn.size, at => widened(drawn[at], nodes[at].sizing.width, page))
-}
-
-// A fixed width can be drawn at any size. So a part stands for all the columns of any box that has
-// its fixed width and is drawn across it, and what it leaves empty of those is no blank.
-fn widened(drawn: Span, width: Extent, page: [DrawnBox]) -> Span {
-  if width.stretches { return drawn }
-  var span = drawn
-  for box in page {
-    if box.sizing.width == width and box.area.across.covers(drawn) {
-      span = span.joined(box.area.across)
-    }
-  }
-
-  span
-}
-
-// The weight of the blank before each span, and of the one after the last, or 0 where there's none.
-// A blank weighs as much as a box would that was drawn in its place.
-fn blank_weights(spans: [Span], region: Span, axis: Axis) -> List<Int> {
-  List.filled_by(spans.size + 1, index => {
-    start = if index == 0 { region.start } else { spans[index - 1].end }
-    end = if index == spans.size { region.end } else { spans[index].start }
-    if end - start < least_blank { return 0 }
-    if 0 < index < spans.size { end - start - drawn_gap(axis) } else { end - start }
-  })
-}
-
-// Whether these are the weights around a single part with no blank, which needs no group.
-fn is_one_part(blanks: [Int]) -> Bool { blanks == [0, 0] }
-
-fn divide_bands(bands: [Band], region: Rect, axis: Axis, page: [DrawnBox], gap: Pixels) -> Node
+fn divide_bands(bands: [Band], region: Rect, axis: Axis, all_boxes: [DrawnBox], gap: Pixels) -> Node
     fails Interlocked {
   proved require are_cut(bands, axis)
   claim if succeeds { is_permutation(boxes_in(result), boxes_of(bands)) }
@@ -245,75 +203,16 @@ fn divide_bands(bands: [Band], region: Rect, axis: Axis, page: [DrawnBox], gap: 
     invariant is_permutation(boxes_in_all(nodes), boxes_of(bands[..index]))
     invariant is_in_drawn_order(boxes_in_all(nodes))
 
-    nodes.push(divide_region(band.boxes, region.with_span(axis, band.span), page, gap))
+    nodes.push(divide_region(band.boxes, region.with_span(axis, band.span), all_boxes, gap))
   }
 
   drawn = bands.map(band => band.span)
-  blanks = match axis {
-    :down => blank_weights(drawn, region.down, axis)
-    :across => blank_weights(columns_taken(drawn, nodes, region.across, page), region.across, axis)
+  weights = match axis {
+    :down => blanks.in_column(drawn, region.down)
+    :across => blanks.in_row(drawn, nodes, region.across, all_boxes)
   }
 
-  // A box that isn't drawn across its column may still have no blank beside it.
-  if nodes is [only] and is_one_part(blanks) { return only }
-  group(nodes, drawn, blanks, axis, gap)
-}
-
-spec fn boxes_in_all(nodes: [Node]) -> [DrawnBox] { nodes.flat_map(node => boxes_in(node)) }
-
-fn group(take nodes: List<Node>, drawn: [Span], blanks: [Int], axis: Axis, gap: Pixels) -> Node {
-  proved require nodes.all(node => is_spaced(node, gap))
-  claim boxes_in(result) == boxes_in_all(old nodes)
-  claim is_spaced(result, gap)
-
-  var parts = List<Part>()
-  for index, node in take nodes {
-    invariant parts.flat_map(part => boxes_in_part(part)) == boxes_in_all((old nodes)[..index])
-    invariant tree.has_gaps(parts, gap)
-      and parts.any(part => part.content is :node(_)) == (index > 0)
-    invariant every part in parts {
-      if part.content is :node(inner) { is_spaced(inner, gap) }
-    }
-
-    if blanks[index] > 0 { parts.push(blank(:drawn, blanks[index])) }
-    if index > 0 {
-      parts.push(Part { track: Track { least: gap }, content: :gap })
-    }
-
-    extent = node.sizing.extent(axis)
-    weight = if extent.stretches { drawn[index].length() + drawn_gap(axis) } else { 0 }
-    track = Track { least: extent.least, weight, allowance: gap, most: node.sizing.most(axis) }
-    parts.push(Part { track, content: :node(node) })
-  }
-
-  // Something has to take the spare pixels.
-  last = blanks[drawn.size]
-  if parts.all(part => part.track.weight == 0) {
-    parts.push(if last > 0 { blank(:trailing, last) } else { blank(:filler, 1) })
-  } else if last > 0 {
-    parts.push(blank(:drawn, last))
-  } else if axis is :across and tree.row_maximum(parts) is not none {
-    insert_rest(edit parts, parts.size, :rest)
-  } else if axis is :across and twins.blank_for(parts) is some((at, kind)) {
-    insert_rest(edit parts, at, kind)
-  }
-
-  Node.of_parts(axis, parts)
-}
-
-fn blank(kind: Blank, weight: Size) -> Part {
-  Part { track: Track { least: 0, weight }, content: :blank(kind) }
-}
-
-// Adds a blank with no share, which takes the pixels that no other part can.
-fn insert_rest(edit parts: List<Part>, at: Int, kind: Blank) {
-  proved require kind is :rest | :overflow
-  proved require at == parts.size or (0 < at < parts.size and parts[at - 1].content is :node(_))
-  claim parts.flat_map(part => boxes_in_part(part))
-    == (old parts).flat_map(part => boxes_in_part(part))
-  claim every gap: Pixels {
-    if tree.are_all_spaced(old parts, gap) { tree.are_all_spaced(parts, gap) }
-  }
-
-  parts.insert(at, Part { track: Track { least: 0, takes_rest: true }, content: :blank(kind) })
+  // A part that turns out to have no blank beside it needs no group.
+  if nodes is [only] and weights == [0, 0] { return only }
+  groups.build(nodes, drawn, weights, axis, gap)
 }
