@@ -65,6 +65,15 @@ pub data DrawnBox {
   sizing: Sizing,
 }
 
+// The smallest rectangle that covers the boxes.
+pub fn bounds_of(boxes: [DrawnBox]) -> Rect {
+  require not boxes.is_empty()
+
+  var bounds = boxes[0].area
+  for box in boxes { bounds = bounds.joined(box.area) }
+  bounds
+}
+
 pub spec fn has_distinct_names(boxes: [DrawnBox]) -> Bool { boxes.all_distinct(box => box.name) }
 
 // Returns the boxes by their top left corners, line by line.
