@@ -49,7 +49,7 @@ fn plain_shares(row: [Node], width: Span, all_boxes: [DrawnBox]) -> List<Int> {
 }
 
 fn expect_blanks(node: Node, width: Span, all_boxes: [DrawnBox]) {
-  :group(axis, parts) = node.shape else {
+  :group(axis, parts) = node.body else {
     expect plain_shares([node], width, all_boxes) == [0, 0]
     return
   }

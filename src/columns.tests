@@ -84,7 +84,7 @@ test "beside a rail, what's drawn wholly above or below a story stays there" (
       columns[columns.size - 1].append(next)
     }
 
-    :group(:across, parts) = root.shape else panic("the rail makes one row")
+    :group(:across, parts) = root.body else panic("the rail makes one row")
     var divided = List<Column>()
     for part in parts {
       if part.content is :node(node) { divided.push(node.boxes()) }

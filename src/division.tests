@@ -4,7 +4,7 @@ import ./sketches { numbered, sketched_boxes }
 
 // Writes a blank as _ and an overflow as ?, and leaves out the gaps.
 fn shorthand(node: Node) -> Text {
-  match node.shape {
+  match node.body {
     :box(box) => box.name
     :group(_, parts) => {
       var texts = List<Text>()

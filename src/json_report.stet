@@ -38,11 +38,11 @@ fn put_version(edit out: Encoder, version: Version) {
 
 fn put_node(edit out: Encoder, node: Node) {
   put_text(edit out, "kind", node.kind())
-  if node.shape is :box(box) { put_text(edit out, "name", box.name) }
+  if node.body is :box(box) { put_text(edit out, "name", box.name) }
   put_int(edit out, extent_name("width", node.sizing.width), node.sizing.width.least)
   if node.sizing.max_width is some(most) { put_int(edit out, "max_width", most) }
   put_height(edit out, node)
-  if node.shape is :group(_, parts) {
+  if node.body is :group(_, parts) {
     // Filtering the parts themselves would copy all that's nested in them.
     described = List.filled_by(parts.size, at => at).filter(at => is_described(parts[at]))
     put_objects(edit out, "parts", described, (edit item, at) => put_part(edit item, parts[at]))
@@ -61,7 +61,7 @@ fn extent_name(name: Str, extent: Extent) -> Text {
 fn put_height(edit out: Encoder, node: Node) {
   height = node.sizing.height
   out.add_name(extent_name("height", height))
-  if not node.has_aspect { return out.add_int(height.least) }
+  if not node.has_shape { return out.add_int(height.least) }
   aspect = node.sizing.aspect else return out.add_null()
   out.open_object()
   put_int(edit out, "across", aspect.across)

@@ -11,9 +11,9 @@ pub data Measure { width: Size, height: Length, parts: List<Measure> = [] }
 pub fn of_node(node: Node, width: Size) -> Measure {
   proved require width >= node.sizing.width.least
   claim result.width == width and is_of(result, node)
-  claim if not node.has_aspect { result.height == node.sizing.height.least }
+  claim if not node.has_shape { result.height == node.sizing.height.least }
 
-  match node.shape {
+  match node.body {
     :box(box) => Measure { width, height: box.sizing.height_for(box.sizing.width_in(width)) }
     :group(:across, parts) => of_row(parts, width)
     :group(:down, parts) => of_column(parts, width)
@@ -25,7 +25,7 @@ fn of_row(parts: [Part], width: Size) -> Measure {
   claim result.width == width and is_of_row(result, parts)
   claim result.height == 0 or result.parts.any(inner => inner.height == result.height)
   claim every at, part in parts {
-    if not part.has_aspect() { result.parts[at].height == part.least(:down) }
+    if not part.has_shape() { result.parts[at].height == part.least(:down) }
   }
 
   widths = twins.equalize(parts, tracks.share(parts.map(part => part.track), width))
@@ -52,13 +52,13 @@ fn of_column(parts: [Part], width: Size) -> Measure {
   }
 
   claim result.width == width and is_of_column(result, parts)
-  claim if not parts.any(part => part.has_aspect()) {
+  claim if not parts.any(part => part.has_shape()) {
     result.height == parts.sum(part => part.track.least)
   }
 
   var measures = List<Measure>()
   for at, part in parts {
-    invariant if not parts.any(each => each.has_aspect()) {
+    invariant if not parts.any(each => each.has_shape()) {
       measures.sum(done => done.height) == parts[..at].sum(done => done.track.least)
     }
 
@@ -76,7 +76,7 @@ fn of_column(parts: [Part], width: Size) -> Measure {
 
 // Whether the width is shared out as the node asks, and the height is enough for all that's in it.
 pub spec fn is_of(measure: Measure, node: Node) -> Bool {
-  measure.width >= node.sizing.width.least and match node.shape {
+  measure.width >= node.sizing.width.least and match node.body {
     :box(box) => box.sizing.is_tall_enough(box.sizing.width_in(measure.width), measure.height)
     :group(axis, parts) => is_of_group(measure, axis, parts)
   }

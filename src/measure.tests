@@ -14,8 +14,8 @@ fn rectangles(screen: page.Screen) -> List<Rect> {
 }
 
 fn has_twins(node: Node) -> Bool {
-  :group(axis, parts) = node.shape else return false
-  shaped = parts.filter(part => part.has_aspect() and part.track.weight > 0)
+  :group(axis, parts) = node.body else return false
+  shaped = parts.filter(part => part.has_shape() and part.track.weight > 0)
   (axis is :across and shaped.any(part => shaped.count(other => other.track == part.track) > 1))
     or parts.any(part => part.content is :node(inner) and has_twins(inner))
 }
@@ -77,7 +77,7 @@ fn outline_of(source: wireframe.Wireframe) -> List<Text> {
 }
 
 fn cuts_of(node: Node) -> Text {
-  inside = match node.shape {
+  inside = match node.body {
     :box(box) => box.name
     :group(_, parts) => parts
       .filter_map(part => if part.content is :node(inner) { cuts_of(inner) } else { none })

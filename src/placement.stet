@@ -45,7 +45,7 @@ pub fn place_page(root: Node, margin: Pixels, width: Pixels, left: Pixels = 0) -
   claim (result is none) == (width < least_width(root, margin))
   claim if result is some(PlacedPage { height, placement }) {
     is_sound(placement)
-      and (root.has_aspect or height == root.sizing.height.least + 2 * margin)
+      and (root.has_shape or height == root.sizing.height.least + 2 * margin)
       and placement.boxes.map(box => box.drawn) == boxes_in(root)
       and every box in placement.boxes {
         left + margin <= box.area.across.start
@@ -152,7 +152,7 @@ fn place(node: Node, measured: Measure, area: Rect) -> Placement {
   claim result.rows.size == row_count(node)
   claim fills(node, area.across.start, area.across.end, result)
 
-  match node.shape {
+  match node.body {
     :box(drawn) => Placement { boxes: [place_box(drawn, area)] }
     :group(axis, parts) => place_group(axis, parts, measured, area)
   }
@@ -290,7 +290,7 @@ fn pieces(parts: [Part], widths: [Int]) -> List<Piece> {
 
 fn role(part: Part) -> Role {
   match part.content {
-    :node(node) => if node.shape is :box(box) { :box(box.name) } else { :group }
+    :node(node) => if node.body is :box(box) { :box(box.name) } else { :group }
     :gap => :gap
     :blank(kind) => :blank(kind)
   }

@@ -1,4 +1,4 @@
-// Makes drawings with boxes of every shape, nested to any depth, and whole wireframes of them.
+// Makes drawings with boxes of all proportions, nested to any depth, and whole wireframes of them.
 import random
 import ./drawing { Aspect, DrawnBox, Extent, Sizing }
 import ./geometry { Axis, Rect, Span }

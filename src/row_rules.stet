@@ -31,7 +31,7 @@ pub spec fn has_gaps_of(row: PlacedRow, gap: Int) -> Bool {
 // Whether the node is laid out in just the pixels from `left` to `right`. A column gives them all
 // to each of its parts. A row is listed with them, and gives each part those of its piece.
 pub spec fn fills(node: Node, left: Int, right: Int, placed: Placement) -> Bool {
-  match node.shape {
+  match node.body {
     :box(drawn) => any box in placed.boxes {
       box.drawn == drawn
         and box.area.across.start == left
@@ -71,7 +71,7 @@ pub spec fn lists(pieces: [Piece], parts: [Part]) -> Bool {
 
 pub spec fn names(role: Role, part: Part) -> Bool {
   match part.content {
-    :node(node) => match node.shape {
+    :node(node) => match node.body {
       :box(box) => role is :box(name) and name == box.name
       :group(_, _) => role is :group
     }
@@ -81,7 +81,7 @@ pub spec fn names(role: Role, part: Part) -> Bool {
 }
 
 pub spec fn row_count(node: Node) -> Int {
-  match node.shape {
+  match node.body {
     :box(_) => 0
     :group(axis, parts) => Int(axis is :across) + parts.sum(part => rows_in_part(part))
   }
@@ -103,7 +103,7 @@ pub proof fn still_fills(node: Node, left: Int, right: Int, placed: Placement, w
   }
 
   if not includes(whole, placed) { return }
-  :group(_, parts) = node.shape else return
+  :group(_, parts) = node.body else return
   prove every part in parts {
     if part.content is :node(inner) and fills(inner, left, right, placed) {
       fills(inner, left, right, whole)

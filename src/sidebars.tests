@@ -140,7 +140,7 @@ fn box_at(edit rng: random.Rng, area: Rect, widens: Bool) -> DrawnBox {
   }
 }
 
-test "a centred box is centred between blocks of any shape" (seed: u64, spare: u16) {
+test "a centred box is centred between blocks of nested boxes" (seed: u64, spare: u16) {
   var rng = random.new(seed)
   for _ in 0..pages_per_seed {
     sheet = Span { start: 0, end: 20 + rng.below(60) }

@@ -23,11 +23,11 @@ pub fn write(compiled: Page, screens: [Screen]) -> Text {
 }
 
 fn add_node(edit out: Text, node: Node, depth: Int, suffix: Str) {
-  name = if node.shape is :box(box) { " {box.name}" } else { "" }
+  name = if node.body is :box(box) { " {box.name}" } else { "" }
   limit = if node.sizing.max_width is some(most) { " w<={most}" } else { "" }
   sizes = "w{extent_text(node.sizing.width)}{limit} h{height_text(node)}"
   out += "{"  ".repeat(depth)}{node.kind()}{name} {sizes}{suffix}\n"
-  if node.shape is :group(_, parts) { add_parts(edit out, parts, depth + 1) }
+  if node.body is :group(_, parts) { add_parts(edit out, parts, depth + 1) }
 }
 
 fn add_parts(edit out: Text, parts: [Part], depth: Int) {
@@ -50,7 +50,7 @@ fn relation(extent: Extent) -> Str {
 
 fn height_text(node: Node) -> Text {
   height = node.sizing.height
-  if not node.has_aspect { return extent_text(height) }
+  if not node.has_shape { return extent_text(height) }
   aspect = node.sizing.aspect else return "{relation(height)}auto"
   plus = if height.least > 0 { "+{height.least}" } else { "" }
   "{relation(height)}{aspect.across}:{aspect.down}{plus}"

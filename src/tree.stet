@@ -4,7 +4,7 @@ import ./geometry { Axis }
 import ./tracks { Track }
 
 // A group is a row if it runs across, and a column if it runs down.
-pub type Shape = box(DrawnBox) | group(axis: Axis, parts: List<Part>)
+pub type Body = box(DrawnBox) | group(axis: Axis, parts: List<Part>)
 
 pub data Part { track: Track, content: Content }
 
@@ -31,18 +31,18 @@ pub table Blank | is_in_text: Bool | is_in_json: Bool | is_listed_when_empty: Bo
 
 pub type Node {
   pub readonly sizing: Sizing,
-  pub readonly shape: Shape,
+  pub readonly body: Body,
   // Whether a box in it has an aspect. If so, `sizing` has only the height that any width needs.
-  pub readonly has_aspect: Bool,
+  pub readonly has_shape: Bool,
 }
-  claim @has_aspect == match @shape {
+  claim @has_shape == match @body {
     :box(box) => box.sizing.aspect is not none
-    :group(_, parts) => parts.any(part => part.has_aspect())
+    :group(_, parts) => parts.any(part => part.has_shape())
   }
 
   // A node's least size is enough for everything in it.
-  claim if @shape is :box(box) { @sizing == box.sizing }
-  claim if @shape is :group(axis, parts) {
+  claim if @body is :box(box) { @sizing == box.sizing }
+  claim if @body is :group(axis, parts) {
     @sizing.extent(axis).least == parts.sum(part => part.track.least) and every part in parts {
       part.least(axis) <= part.track.least
         and part.least(axis.other()) <= @sizing.extent(axis.other()).least
@@ -50,14 +50,14 @@ pub type Node {
   }
 
   // It's no more than that, so a screen is never refused for pixels that nothing needs.
-  claim if @shape is :group(axis, parts) {
+  claim if @body is :group(axis, parts) {
     least = @sizing.extent(axis.other()).least
     parts.all(part => part.asks_for_its_size(axis))
       and (least == 0 or parts.any(part => part.least(axis.other()) == least))
   }
 
 pub fn Node.of_box(take box: DrawnBox) -> Node {
-  Node { sizing: box.sizing, has_aspect: box.sizing.aspect is not none, shape: :box(box) }
+  Node { sizing: box.sizing, has_shape: box.sizing.aspect is not none, body: :box(box) }
 }
 
 pub fn Node.of_parts(axis: Axis, take parts: List<Part>) -> Node {
@@ -83,7 +83,7 @@ pub fn Node.of_parts(axis: Axis, take parts: List<Part>) -> Node {
     }
   }
 
-  Node { sizing, has_aspect: parts.any(part => part.has_aspect()), shape: :group(axis, parts) }
+  Node { sizing, has_shape: parts.any(part => part.has_shape()), body: :group(axis, parts) }
 }
 
 // A row's height, or a column's width.
@@ -130,10 +130,10 @@ fn Part.stretches(self, axis: Axis) -> Bool {
   @content is :node(node) and node.sizing.extent(axis).stretches
 }
 
-pub fn Part.has_aspect(self) -> Bool { @content is :node(node) and node.has_aspect }
+pub fn Part.has_shape(self) -> Bool { @content is :node(node) and node.has_shape }
 
 pub fn Node.kind(self) -> Str {
-  match @shape {
+  match @body {
     :box(_) => "box"
     :group(:across, _) => "row"
     :group(:down, _) => "column"
@@ -144,7 +144,7 @@ pub fn Node.kind(self) -> Str {
 pub fn Node.boxes(self) -> List<DrawnBox> {
   claim result == boxes_in(self)
 
-  match @shape {
+  match @body {
     :box(box) => [box]
     :group(_, parts) => parts.flat_map(part => {
       if part.content is :node(node) { node.boxes() } else { List<DrawnBox>() }
@@ -153,7 +153,7 @@ pub fn Node.boxes(self) -> List<DrawnBox> {
 }
 
 pub spec fn boxes_in(node: Node) -> [DrawnBox] {
-  match node.shape {
+  match node.body {
     :box(box) => [box]
     :group(_, parts) => parts.flat_map(part => boxes_in_part(part))
   }
@@ -165,7 +165,7 @@ pub spec fn boxes_in_part(part: Part) -> [DrawnBox] {
 
 // Whether each row and column has one gap of these pixels between each two nodes, and no others.
 pub spec fn is_spaced(node: Node, gap: Int) -> Bool {
-  match node.shape {
+  match node.body {
     :box(_) => true
     :group(_, parts) => are_all_spaced(parts, gap)
   }

@@ -5,8 +5,8 @@ import ./tree { Blank, Part }
 
 // Whether two different parts of a row would be twins.
 spec fn are_alike(a: Part, b: Part) -> Bool {
-  a.has_aspect()
-    and b.has_aspect()
+  a.has_shape()
+    and b.has_shape()
     and 0 < a.track.weight
     and a.track.weight == b.track.weight
     and a.track.least == b.track.least
@@ -35,7 +35,7 @@ data Likeness { weight: Size, least: Length, most: Length? }
 // Returns none for a part that can't be a twin.
 fn likeness(part: Part) -> Likeness? {
   track = part.track
-  if track.weight == 0 or not part.has_aspect() { return none }
+  if track.weight == 0 or not part.has_shape() { return none }
   Likeness { weight: track.weight, least: track.least, most: track.most }
 }
 
