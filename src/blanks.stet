@@ -1,5 +1,6 @@
 // Decides which of a drawing's empty columns and lines are blanks, and how much each one weighs.
-import ./drawing { DrawnBox, Extent }
+import ./dimensions { Extent }
+import ./drawing { DrawnBox }
 import ./geometry { Axis, Span }
 import ./tree { Node }
 

@@ -1,6 +1,6 @@
 // Writes a page and its screens for other programs to read.
 import json { Encoder }
-import ./drawing { Extent }
+import ./dimensions { Extent }
 import ./geometry { Rect }
 import ./page { Page, Screen, Version }
 import ./placement { PlacedRow }

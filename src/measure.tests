@@ -1,6 +1,7 @@
 import random
+import ./dimensions { Aspect, Extent, Sizing }
 import ./division
-import ./drawing { Aspect, DrawnBox, Extent, Sizing }
+import ./drawing { DrawnBox }
 import ./geometry { Rect, Span }
 import ./page
 import ./placement

@@ -1,5 +1,6 @@
 // Turns rows and columns into pixel rectangles.
-import ./drawing { Aspect, DrawnBox, Extent }
+import ./dimensions { Aspect, Extent }
+import ./drawing { DrawnBox }
 import ./geometry { Axis, Rect, Span }
 import ./measure { Measure }
 import ./row_rules { edge, fills, row_count }

@@ -1,6 +1,7 @@
 // Makes drawings with boxes of all proportions, nested to any depth, and whole wireframes of them.
 import random
-import ./drawing { Aspect, DrawnBox, Extent, Sizing }
+import ./dimensions { Aspect, Extent, Sizing }
+import ./drawing { DrawnBox }
 import ./geometry { Axis, Rect, Span }
 import ./sketches
 import ./wireframe { Layout, Wireframe }

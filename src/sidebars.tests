@@ -1,7 +1,8 @@
 // Draws many pages to the character, to test which rows stay together past a fixed sidebar.
 import random
+import ./dimensions { Extent, Sizing }
 import ./division
-import ./drawing { DrawnBox, Extent, Sizing }
+import ./drawing { DrawnBox }
 import ./geometry { Rect, Span }
 import ./placement { PlacedBox }
 import ./random_pages { random_areas, random_sizing, with_maximum }

@@ -1,7 +1,8 @@
 // Lets tests write a drawing in a few characters.
 import random
+import ./dimensions { Aspect, Extent, Sizing }
 import ./division
-import ./drawing { Aspect, DrawnBox, Extent, Sizing }
+import ./drawing { DrawnBox }
 import ./geometry { Axis, Rect, Span }
 import ./outline { Line }
 

@@ -3,8 +3,9 @@
 import random
 import server/scenarios
 import ./commands { expect_report }
+import ./dimensions { Aspect }
 import ./division
-import ./drawing { Aspect, DrawnBox }
+import ./drawing { DrawnBox }
 import ./geometry { Rect, Span }
 import ./placement { PlacedBox }
 import ./random_pages { random_sizing }

@@ -1,6 +1,6 @@
 // Writes a page and its screens for people to read.
 import unicode
-import ./drawing { Extent }
+import ./dimensions { Extent }
 import ./page { Page, Screen }
 import ./placement { Piece }
 import ./tree { Node, Part }

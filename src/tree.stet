@@ -1,5 +1,6 @@
 // A layout as nested rows and columns, which holds for any screen width.
-import ./drawing { DrawnBox, Extent, Sizing }
+import ./dimensions { Extent, Sizing }
+import ./drawing { DrawnBox }
 import ./geometry { Axis }
 import ./tracks { Track }
 

@@ -1,6 +1,7 @@
 import server/scenarios
 import ./commands { expect_report }
-import ./drawing { Aspect, DrawnBox, Extent, Sizing }
+import ./dimensions { Aspect, Extent, Sizing }
+import ./drawing { DrawnBox }
 import ./geometry { Rect, Span }
 import ./tracks { Track }
 import ./tree { Node }
