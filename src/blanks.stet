@@ -1,5 +1,5 @@
 // Decides which of a drawing's empty columns and lines are blanks, and how much each one weighs.
-import ./dimensions { Extent }
+import ./dimensions { Width }
 import ./drawing { DrawnBox }
 import ./geometry { Axis, Span }
 import ./tree { Node }
@@ -39,7 +39,7 @@ pub fn in_row(drawn: [Span], nodes: [Node], width: Span, all_boxes: [DrawnBox]) 
 
 // A fixed width can be drawn at any size. So a part stands for all the columns of any box that has
 // its fixed width and is drawn across it, and what it leaves empty of those is no blank.
-fn columns_taken(drawn: Span, width: Extent, all_boxes: [DrawnBox]) -> Span {
+fn columns_taken(drawn: Span, width: Width, all_boxes: [DrawnBox]) -> Span {
   if width.stretches { return drawn }
   var span = drawn
   for box in all_boxes {

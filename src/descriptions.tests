@@ -261,9 +261,10 @@ fn expect_drawn_shares(group: Part, boxes: [DrawnBox]) {
     inside = boxes.filter(box => part.names().has(box.name))
     edges = inside.flat_map(box => [box.area.span(axis).start, box.area.span(axis).end]).sorted()
     drawn = edges[edges.size - 1] - edges[0] + Int(axis is :across)
-    stretches = inside.any(box => box.sizing.extent(axis).stretches)
+    stretches = inside.any(box => box.sizing.stretches(axis))
     expect part.is_fixed(axis) != stretches
-    expect (part.written_height() is :pixels(_)) == inside.all(box => box.sizing.aspect is none)
+    expect (part.written_height() is :pixels(_))
+      == inside.all(box => box.sizing.height.rule is :pixels(_))
     expect part.share == if stretches { drawn } else { 0 }
     expect_drawn_shares(part, inside)
   }

@@ -1,29 +1,39 @@
 // The widths and heights that boxes and groups ask for.
 import ./geometry { Axis }
 
-// A width or a height. If it doesn't stretch, it's exactly `least` pixels.
-pub data Extent { least: Size, stretches: Bool }
+// If a width doesn't stretch, it's exactly `least` pixels.
+pub data Width { least: Size, stretches: Bool }
+
+// If a height doesn't stretch, it's exactly what its rule gives. Otherwise it's at least that.
+pub data Height { rule: HeightRule, stretches: Bool }
+
+// Only a box's height can be a shape. A group's is `auto` if there's a shape anywhere in it, and is
+// then measured on each screen.
+pub type HeightRule = pixels(Size) | shape(Shape) | auto
 
 pub const max_term = 10_000
 
 pub type Term = Int where 1 <= it <= max_term
 
-// The 16:9 of a shape such as h=16:9+96.
-pub data Aspect { across: Term, down: Term }
+// The shape 16:9+96 makes a box's height its width times 9/16, rounded up, plus 96 pixels.
+pub data Shape { across: Term, down: Term, plus: Size = 0 }
 
-pub data Sizing {
-  width: Extent,
-  height: Extent,
-  max_width: Size? = none,
-  // If a box has one, its height is what this makes of its width, plus `height.least`.
-  aspect: Aspect? = none,
-} where if max_width is some(most) { width.stretches and width.least <= most }
+pub data Sizing { width: Width, height: Height, max_width: Size? = none }
+  where if max_width is some(most) { width.stretches and width.least <= most }
 
-pub fn Sizing.extent(self, axis: Axis) -> Extent {
+pub fn Sizing.has_shape(self) -> Bool { @height.rule is not :pixels(_) }
+
+pub fn Sizing.stretches(self, axis: Axis) -> Bool {
   match axis {
-    :across => @width
-    :down => @height
+    :across => @width.stretches
+    :down => @height.stretches
   }
+}
+
+// The pixels that it needs, or none if that depends on the screen.
+pub fn Sizing.least(self, axis: Axis) -> Size? {
+  if axis is :across { return @width.least }
+  if @height.rule is :pixels(pixels) { pixels } else { none }
 }
 
 // Only a width can have a maximum.
@@ -40,17 +50,24 @@ pub fn Sizing.widest(self) -> Size? {
 pub fn Sizing.width_in(self, room: Size) -> Size { min(room, @widest() else room) }
 
 pub spec fn Sizing.is_tall_enough(self, width: Int, height: Int) -> Bool {
-  aspect = @aspect else return height >= @height.least
-  (height - @height.least) * aspect.across >= width * aspect.down
+  match @height.rule {
+    :pixels(pixels) => height >= pixels
+    :shape(shape) => (height - shape.plus) * shape.across >= width * shape.down
+    :auto => false
+  }
 }
 
 // The least height of a box that's `width` pixels wide.
 pub fn Sizing.height_for(self, width: Size) -> Int {
+  proved require @height.rule is not :auto
   claim @is_tall_enough(width, result)
   claim every height: Int {
     if @is_tall_enough(width, height) { result <= height }
   }
 
-  aspect = @aspect else return @height.least
-  (width * aspect.down).ceil_div(aspect.across) + @height.least
+  match @height.rule {
+    :pixels(pixels) => pixels
+    :shape(shape) => (width * shape.down).ceil_div(shape.across) + shape.plus
+    :auto => panic("a box has a height of its own")
+  }
 }

@@ -1,6 +1,6 @@
 import server/scenarios
 import ./commands { expect_refusal }
-import ./dimensions { Aspect, Extent, Sizing }
+import ./dimensions { Height, Shape, Sizing, Width }
 import ./sketches { numbered, sketched_boxes }
 
 // Writes a blank as _ and an overflow as ?, and leaves out the gaps.
@@ -102,11 +102,11 @@ test "a blank needs three empty columns" {
 
 test "a group needs room for its boxes and gaps, and stretches if any box does" {
   expect divide(sketched_boxes("aB/cc"), 10).sizing == Sizing {
-    width: Extent { least: 130, stretches: true },
-    height: Extent { least: 90, stretches: true },
+    width: Width { least: 130, stretches: true },
+    height: Height { rule: :pixels(90), stretches: true },
   }
 
-  expect divide(sketched_boxes("A.B"), 10).sizing.width == Extent { least: 210, stretches: false }
+  expect divide(sketched_boxes("A.B"), 10).sizing.width == Width { least: 210, stretches: false }
 }
 
 // Box a can be 300 wide, and b 200.
@@ -143,7 +143,10 @@ test "a stretching row ends with a blank only if it has a maximum" {
 fn with_squares(grid: Str) -> Text {
   var boxes = sketched_boxes(grid)
   for edit box in boxes {
-    if box.name is "a" | "b" { box.sizing.aspect = Aspect { across: 1, down: 1 } }
+    if box.name is "a" | "b" {
+      box.sizing.height.rule = :shape(Shape { across: 1, down: 1 })
+    }
+
     if box.name == "m" { box.sizing.max_width = 200 }
   }
 

@@ -1,5 +1,5 @@
 // Reads a drawing as named boxes with sizes.
-import ./dimensions { Aspect, Extent, Sizing, Term, max_term }
+import ./dimensions { Height, Shape, Sizing, Term, Width, max_term }
 import ./geometry { Axis, Rect }
 import ./mistake { Mistake }
 import ./outline { Line, Outline }
@@ -10,7 +10,7 @@ pub data DrawnBox {
   line: Int,   // where its top edge is in the file, for messages
   area: Rect,  // where it is in its drawing
   sizing: Sizing,
-}
+} where sizing.height.rule is not :auto
 
 // The smallest rectangle that covers the boxes.
 pub fn bounds_of(boxes: [DrawnBox]) -> Rect {
@@ -41,10 +41,9 @@ pub fn parse(lines: [Line]) -> List<DrawnBox> {
 // What's written in a box.
 data Label {
   name: Text? = none,
-  width: Extent? = none,
-  height: Extent? = none,
+  width: Width? = none,
+  height: Height? = none,
   max_width: Size? = none,
-  aspect: Aspect? = none,
 }
 
 fn parse_box(traced: Outline, lines: [Line]) -> DrawnBox {
@@ -58,7 +57,7 @@ fn parse_box(traced: Outline, lines: [Line]) -> DrawnBox {
   name = label.name
     else fail Mistake { line, message: "the box at column {traced.area.across.start} has no name" }
 
-  width = label.width else Extent { least: 1, stretches: true }
+  width = label.width else Width { least: 1, stretches: true }
   if width.stretches != traced.stretches_across {
     fail Mistake {
       line,
@@ -78,7 +77,7 @@ fn parse_box(traced: Outline, lines: [Line]) -> DrawnBox {
   }
 
   if label.height is some(height) and height.stretches == traced.stretches_down {
-    sizing = Sizing { width, height, max_width, aspect: label.aspect }
+    sizing = Sizing { width, height, max_width }
     return DrawnBox { name, line, area: traced.area, sizing }
   }
 
@@ -91,16 +90,16 @@ fn Label.add(edit self, word: Str, line: Int) {
 
   stretches = key.ends_with(">")
   if key is "h" | "h>" and digits.has(':') {
-    (aspect, plus) = parse_shape(digits, line)
-    @aspect = aspect
-    return set_once(edit @height, Extent { least: plus, stretches }, "height", line)
+    shape = parse_shape(digits, line)
+    return set_once(edit @height, Height { rule: :shape(shape), stretches }, "height", line)
   }
 
-  extent = Extent { least: words.parse_pixels(digits, 1, line), stretches }
+  pixels = words.parse_pixels(digits, 1, line)
   match key {
-    "w" | "w>" => set_once(edit @width, extent, "width", line)
-    "w<" => set_once(edit @max_width, extent.least, "maximum width", line)
-    "h" | "h>" => set_once(edit @height, extent, "height", line)
+    "w" | "w>" => set_once(edit @width, Width { least: pixels, stretches }, "width", line)
+    "w<" => set_once(edit @max_width, pixels, "maximum width", line)
+    "h" | "h>" =>
+      set_once(edit @height, Height { rule: :pixels(pixels), stretches }, "height", line)
     else => fail Mistake {
       line,
       message: "'{word}' isn't a size: write w=N, w>=N, w<=N, h=N or h>=N, or a shape such as h=16:9",
@@ -108,8 +107,7 @@ fn Label.add(edit self, word: Str, line: Int) {
   }
 }
 
-// Reads a shape such as 16:9+96, as its terms and the pixels that it adds.
-fn parse_shape(text: Str, line: Int) -> (Aspect, Size) {
+fn parse_shape(text: Str, line: Int) -> Shape {
   malformed = Mistake {
     line,
     message: "'{text}' isn't a shape: write 16:9 or 16:9+96, with terms from 1 to {max_term.with_commas()}",
@@ -117,12 +115,11 @@ fn parse_shape(text: Str, line: Int) -> (Aspect, Size) {
 
   (terms, addition) = text.cut('+')
   (across, some(down)) = terms.cut(':') else fail malformed
-  aspect = Aspect {
+  Shape {
     across: parse_term(across) else fail malformed,
     down: parse_term(down) else fail malformed,
+    plus: if addition is some(digits) { words.parse_pixels(digits, 1, line) } else { 0 },
   }
-
-  (aspect, if addition is some(digits) { words.parse_pixels(digits, 1, line) } else { 0 })
 }
 
 fn parse_term(digits: Str) -> Term? { Term.of(try digits.parse_digits(10)) }

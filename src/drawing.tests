@@ -14,16 +14,16 @@ fn refusal(label: Str, edge: Str = "~", side: Str = "|") -> Text {
 
 test "sizes are fixed or minimums" {
   expect box("h=250 advert w=300", "-", "|").sizing == Sizing {
-    width: Extent { least: 300, stretches: false },
-    height: Extent { least: 250, stretches: false },
+    width: Width { least: 300, stretches: false },
+    height: Height { rule: :pixels(250), stretches: false },
   }
 
   expect box("lead w>=200 h>=90", "~", ":").sizing == Sizing {
-    width: Extent { least: 200, stretches: true },
-    height: Extent { least: 90, stretches: true },
+    width: Width { least: 200, stretches: true },
+    height: Height { rule: :pixels(90), stretches: true },
   }
 
-  expect box("lead h=9", "~", "|").sizing.width == Extent { least: 1, stretches: true }
+  expect box("lead h=9", "~", "|").sizing.width == Width { least: 1, stretches: true }
 }
 
 test "sizes have to agree with the edges" {
@@ -38,8 +38,8 @@ test "sizes have to agree with the edges" {
 
 test "a stretching width can have one maximum, which isn't under its minimum" {
   expect box("a w<=640 h=9", "~", "|").sizing == Sizing {
-    width: Extent { least: 1, stretches: true },
-    height: Extent { least: 9, stretches: false },
+    width: Width { least: 1, stretches: true },
+    height: Height { rule: :pixels(9), stretches: false },
     max_width: 640,
   }
 
@@ -54,15 +54,13 @@ test "a stretching width can have one maximum, which isn't under its minimum" {
 
 test "a height can be a shape, which is kept unreduced" {
   expect box("a w=100 h=6:4", "-", "|").sizing == Sizing {
-    width: Extent { least: 100, stretches: false },
-    height: Extent { least: 0, stretches: false },
-    aspect: Aspect { across: 6, down: 4 },
+    width: Width { least: 100, stretches: false },
+    height: Height { rule: :shape(Shape { across: 6, down: 4 }), stretches: false },
   }
 
   expect box("a h>=1:10000+96", "~", ":").sizing == Sizing {
-    width: Extent { least: 1, stretches: true },
-    height: Extent { least: 96, stretches: true },
-    aspect: Aspect { across: 1, down: 10_000 },
+    width: Width { least: 1, stretches: true },
+    height: Height { rule: :shape(Shape { across: 1, down: 10_000, plus: 96 }), stretches: true },
   }
 }
 

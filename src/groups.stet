@@ -36,9 +36,9 @@ pub fn build(
       parts.push(Part { track: Track { least: gap }, content: :gap })
     }
 
-    extent = node.sizing.extent(axis)
-    weight = if extent.stretches { drawn[index].length() + drawn_gap(axis) } else { 0 }
-    track = Track { least: extent.least, weight, allowance: gap, most: node.sizing.most(axis) }
+    sizing = node.sizing
+    weight = if sizing.stretches(axis) { drawn[index].length() + drawn_gap(axis) } else { 0 }
+    track = Track { least: node.least(axis), weight, allowance: gap, most: sizing.most(axis) }
     parts.push(Part { track, content: :node(node) })
   }
 

@@ -1,6 +1,6 @@
 // Writes a page and its screens for other programs to read.
 import json { Encoder }
-import ./dimensions { Extent }
+import ./dimensions { Height }
 import ./geometry { Rect }
 import ./page { Page, Screen, Version }
 import ./placement { PlacedRow }
@@ -39,9 +39,10 @@ fn put_version(edit out: Encoder, version: Version) {
 fn put_node(edit out: Encoder, node: Node) {
   put_text(edit out, "kind", node.kind())
   if node.body is :box(box) { put_text(edit out, "name", box.name) }
-  put_int(edit out, extent_name("width", node.sizing.width), node.sizing.width.least)
+  width = node.sizing.width
+  put_int(edit out, if width.stretches { "min_width" } else { "width" }, width.least)
   if node.sizing.max_width is some(most) { put_int(edit out, "max_width", most) }
-  put_height(edit out, node)
+  put_height(edit out, node.sizing.height)
   if node.body is :group(_, parts) {
     // Filtering the parts themselves would copy all that's nested in them.
     described = List.filled_by(parts.size, at => at).filter(at => is_described(parts[at]))
@@ -54,20 +55,19 @@ fn is_described(part: Part) -> Bool {
   kind.is_in_json
 }
 
-fn extent_name(name: Str, extent: Extent) -> Text {
-  if extent.stretches { "min_{name}" } else { name }
-}
-
-fn put_height(edit out: Encoder, node: Node) {
-  height = node.sizing.height
-  out.add_name(extent_name("height", height))
-  if not node.has_shape { return out.add_int(height.least) }
-  aspect = node.sizing.aspect else return out.add_null()
-  out.open_object()
-  put_int(edit out, "across", aspect.across)
-  put_int(edit out, "down", aspect.down)
-  put_int(edit out, "plus", height.least)
-  out.close_object()
+fn put_height(edit out: Encoder, height: Height) {
+  out.add_name(if height.stretches { "min_height" } else { "height" })
+  match height.rule {
+    :pixels(pixels) => out.add_int(pixels)
+    :shape(shape) => {
+      out.open_object()
+      put_int(edit out, "across", shape.across)
+      put_int(edit out, "down", shape.down)
+      put_int(edit out, "plus", shape.plus)
+      out.close_object()
+    }
+    :auto => out.add_null()
+  }
 }
 
 fn put_part(edit out: Encoder, part: Part) {

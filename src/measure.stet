@@ -11,7 +11,7 @@ pub data Measure { width: Size, height: Length, parts: List<Measure> = [] }
 pub fn of_node(node: Node, width: Size) -> Measure {
   proved require width >= node.sizing.width.least
   claim result.width == width and is_of(result, node)
-  claim if not node.has_shape { result.height == node.sizing.height.least }
+  claim if node.sizing.height.rule is :pixels(pixels) { result.height == pixels }
 
   match node.body {
     :box(box) => Measure { width, height: box.sizing.height_for(box.sizing.width_in(width)) }

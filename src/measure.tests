@@ -1,5 +1,5 @@
 import random
-import ./dimensions { Aspect, Extent, Sizing }
+import ./dimensions { Height, Shape, Sizing, Width }
 import ./division
 import ./drawing { DrawnBox }
 import ./geometry { Rect, Span }
@@ -31,17 +31,17 @@ test "a page is as if each shape's height were written as a number" (seed: u64, 
     width = shaped.versions[0].least_width() + [0, spare % 200, spare][rng.below(3)]
     screen = shaped.screen(width)
     for edit box in source.layouts[0].boxes {
-      aspect = box.sizing.aspect else continue
+      :shape(shape) = box.sizing.height.rule else continue
       placed = screen.placement.boxes.first_where(each => each.drawn.name == box.name)
         else panic("every box is placed")
-      scaled = placed.area.across.length() * aspect.down
-      box.sizing.height.least += scaled / aspect.across + Int(scaled % aspect.across > 0)
-      box.sizing.aspect = none
+      scaled = placed.area.across.length() * shape.down
+      number = scaled / shape.across + Int(scaled % shape.across > 0) + shape.plus
+      box.sizing.height.rule = :pixels(number)
 
       // Twins need shapes to keep their widths, so the flattest one stands for part of the number.
       if has_twins(shaped.versions[0].root) {
-        box.sizing.aspect = Aspect { across: 10_000, down: 1 }
-        box.sizing.height.least -= placed.area.across.length().ceil_div(10_000)
+        plus = number - placed.area.across.length().ceil_div(10_000)
+        box.sizing.height.rule = :shape(Shape { across: 10_000, down: 1, plus })
       }
     }
 
@@ -60,7 +60,8 @@ test "shapes and maximums change no cut, no order and no width that's needed" (s
     for edit layout in source.layouts {
       layout.max_width = none
       for edit box in layout.boxes {
-        box.sizing = Sizing { width: box.sizing.width, height: box.sizing.height }
+        box.sizing.max_width = none
+        if box.sizing.height.rule is :shape(shape) { box.sizing.height.rule = :pixels(shape.plus) }
       }
     }
 
@@ -94,9 +95,11 @@ test "a column of the tallest shapes on the widest screen doesn't overflow" {
     line: 3 * at,
     area: Rect { across: Span { start: 0, end: 9 }, down: Span { start: 3 * at, end: 3 * at + 3 } },
     sizing: Sizing {
-      width: Extent { least: 1, stretches: true },
-      height: Extent { least: 1_000_000_000, stretches: at % 2 == 0 },
-      aspect: Aspect { across: 1, down: 10_000 },
+      width: Width { least: 1, stretches: true },
+      height: Height {
+        rule: :shape(Shape { across: 1, down: 10_000, plus: 1_000_000_000 }),
+        stretches: at % 2 == 0,
+      },
     },
   })
 

@@ -226,7 +226,7 @@ spec fn Screen.shows(self, version: Version, width: Int) -> Bool {
   (left, right) = (spare - spare / 2 + margin, width - spare / 2 - margin)
   @width == width
     and @layout == layout.name
-    and (root.has_shape or @height == root.sizing.height.least + 2 * margin)
+    and (if root.sizing.height.rule is :pixels(pixels) { @height == pixels + 2 * margin })
     and is_permutation(@placement.boxes.map(box => box.drawn), layout.boxes)
     and placement.is_sound(@placement)
     and placement.keeps_gap(@placement, layout.gap)

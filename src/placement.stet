@@ -1,5 +1,5 @@
 // Turns rows and columns into pixel rectangles.
-import ./dimensions { Aspect, Extent }
+import ./dimensions { Shape }
 import ./drawing { DrawnBox }
 import ./geometry { Axis, Rect, Span }
 import ./measure { Measure }
@@ -46,7 +46,7 @@ pub fn place_page(root: Node, margin: Pixels, width: Pixels, left: Pixels = 0) -
   claim (result is none) == (width < least_width(root, margin))
   claim if result is some(PlacedPage { height, placement }) {
     is_sound(placement)
-      and (root.has_shape or height == root.sizing.height.least + 2 * margin)
+      and (if root.sizing.height.rule is :pixels(pixels) { height == pixels + 2 * margin })
       and placement.boxes.map(box => box.drawn) == boxes_in(root)
       and every box in placement.boxes {
         left + margin <= box.area.across.start
@@ -108,27 +108,28 @@ spec fn are_spaced(boxes: [PlacedBox], gap: Int) -> Bool {
 
 spec fn has_its_size(box: PlacedBox) -> Bool {
   (sizing, width) = (box.drawn.sizing, box.area.across.end - box.area.across.start)
-  suits(box.area.across, sizing.width)
+  suits(box.area.across, sizing.width.least, sizing.width.stretches)
     and (if sizing.max_width is some(most) { width <= most })
-    and match sizing.aspect {
-      some(aspect) => has_its_shape(box, aspect)
-      none => suits(box.area.down, sizing.height)
+    and match sizing.height.rule {
+      :pixels(pixels) => suits(box.area.down, pixels, sizing.height.stretches)
+      :shape(shape) => has_its_shape(box, shape)
+      :auto => false
     }
 }
 
-// Without its added pixels, the box is the shortest that isn't flatter than its aspect. It can be
-// taller if it stretches.
-spec fn has_its_shape(box: PlacedBox, aspect: Aspect) -> Bool {
+// Without its added pixels, the box is the shortest that isn't flatter than its shape's terms. It
+// can be taller if it stretches.
+spec fn has_its_shape(box: PlacedBox, shape: Shape) -> Bool {
   (area, height) = (box.area, box.drawn.sizing.height)
   width = area.across.end - area.across.start
-  picture = area.down.end - area.down.start - height.least
-  picture * aspect.across >= width * aspect.down
-    and (height.stretches or (picture - 1) * aspect.across < width * aspect.down)
+  picture = area.down.end - area.down.start - shape.plus
+  picture * shape.across >= width * shape.down
+    and (height.stretches or (picture - 1) * shape.across < width * shape.down)
 }
 
-spec fn suits(span: Span, extent: Extent) -> Bool {
+spec fn suits(span: Span, least: Size, stretches: Bool) -> Bool {
   length = span.end - span.start
-  if extent.stretches { length >= extent.least } else { length == extent.least }
+  if stretches { length >= least } else { length == least }
 }
 
 spec fn adds_up(row: PlacedRow) -> Bool {

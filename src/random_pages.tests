@@ -1,6 +1,6 @@
 // Makes drawings with boxes of all proportions, nested to any depth, and whole wireframes of them.
 import random
-import ./dimensions { Aspect, Extent, Sizing }
+import ./dimensions { Height, Shape, Sizing, Width }
 import ./drawing { DrawnBox }
 import ./geometry { Axis, Rect, Span }
 import ./sketches
@@ -40,8 +40,8 @@ fn trimmed(edit rng: random.Rng, span: Span, least: Int) -> Span {
 
 pub fn random_sizing(edit rng: random.Rng, widens: Bool) -> Sizing {
   Sizing {
-    width: Extent { least: 1 + rng.below(300), stretches: widens },
-    height: Extent { least: 1 + rng.below(300), stretches: rng.below(2) == 0 },
+    width: Width { least: 1 + rng.below(300), stretches: widens },
+    height: Height { rule: :pixels(1 + rng.below(300)), stretches: rng.below(2) == 0 },
   }
 }
 
@@ -55,11 +55,10 @@ pub fn with_maximum(edit rng: random.Rng, sizing: Sizing) -> Sizing {
 const shape_length = 13
 
 fn with_shape(edit rng: random.Rng, sizing: Sizing) -> Sizing {
-  Sizing {
-    ..sizing,
-    height: Extent { ..sizing.height, least: rng.below(2) * sizing.height.least },
-    aspect: Aspect { across: 1 + rng.below(20), down: 1 + rng.below(9) },
-  }
+  :pixels(pixels) = sizing.height.rule else panic("the box has no shape yet")
+  plus = rng.below(2) * pixels
+  shape = Shape { across: 1 + rng.below(20), down: 1 + rng.below(9), plus }
+  Sizing { ..sizing, height: Height { ..sizing.height, rule: :shape(shape) } }
 }
 
 pub data RandomPage { text: Text, source: Wireframe }

@@ -1,6 +1,6 @@
 // Draws many pages to the character, to test which rows stay together past a fixed sidebar.
 import random
-import ./dimensions { Extent, Sizing }
+import ./dimensions { Height, Sizing, Width }
 import ./division
 import ./drawing { DrawnBox }
 import ./geometry { Rect, Span }
@@ -18,8 +18,8 @@ fn random_box(edit rng: random.Rng, row: Int, across: Span, stretches: Bool) -> 
     line: row * 3,
     area: Rect { across, down: Span { start: row * 3, end: row * 3 + 3 } },
     sizing: Sizing {
-      width: Extent { least: 1 + rng.below(300), stretches },
-      height: Extent { least: 1 + rng.below(300), stretches: rng.below(2) == 0 },
+      width: Width { least: 1 + rng.below(300), stretches },
+      height: Height { rule: :pixels(1 + rng.below(300)), stretches: rng.below(2) == 0 },
     },
   }
 }

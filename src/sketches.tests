@@ -1,6 +1,6 @@
 // Lets tests write a drawing in a few characters.
 import random
-import ./dimensions { Aspect, Extent, Sizing }
+import ./dimensions { Height, Sizing, Width }
 import ./division
 import ./drawing { DrawnBox }
 import ./geometry { Axis, Rect, Span }
@@ -25,8 +25,8 @@ pub fn sketch(grid: Str) -> Text {
 
     stretches = letter is 'a'..='z'
     sizing = Sizing {
-      width: Extent { least: if stretches { 20 } else { 100 }, stretches },
-      height: Extent { least: if stretches { 30 } else { 50 }, stretches },
+      width: Width { least: if stretches { 20 } else { 100 }, stretches },
+      height: Height { rule: :pixels(if stretches { 30 } else { 50 }), stretches },
     }
 
     DrawnBox { name: "{Char(letter)}", line: top, area, sizing }
@@ -39,7 +39,7 @@ pub fn sketch(grid: Str) -> Text {
 pub fn draw(boxes: [DrawnBox]) -> Text {
   var sheet = List<List<u8>>()
   for box in boxes {
-    Sizing { width, height, max_width, aspect } = box.sizing
+    Sizing { width, height, max_width } = box.sizing
     (left, right) = (box.area.across.start - 1, box.area.across.end - 2)
     (top, bottom) = (box.area.down.start - 1, box.area.down.end - 2)
     sheet.grow_to(bottom + 1, [])
@@ -55,7 +55,7 @@ pub fn draw(boxes: [DrawnBox]) -> Text {
       }
     }
 
-    var label: List<Text> = [box.name, "w{size_text(width)}", "h{size_text(height, aspect)}"]
+    var label: List<Text> = [box.name, "w{sign(width.stretches)}{width.least}", height_text(height)]
     if max_width is some(most) { label.push("w<={most}") }
     for y, word in label {
       for x, byte in word.bytes { sheet[top + 1 + y][left + 1 + x] = byte }
@@ -65,10 +65,18 @@ pub fn draw(boxes: [DrawnBox]) -> Text {
   sheet.map(line => line.utf8_lossy() + "\n").join("")
 }
 
-fn size_text(extent: Extent, aspect: Aspect? = none) -> Text {
-  sign = if extent.stretches { ">=" } else { "=" }
-  terms = aspect else return "{sign}{extent.least}"
-  "{sign}{terms.across}:{terms.down}{if extent.least > 0 { "+{extent.least}" } else { "" }}"
+fn sign(stretches: Bool) -> Str {
+  if stretches { ">=" } else { "=" }
+}
+
+fn height_text(height: Height) -> Text {
+  size = match height.rule {
+    :pixels(pixels) => "{pixels}"
+    :shape(shape) => "{shape.across}:{shape.down}+{shape.plus}".trim_suffix("+0")
+    :auto => panic("a box has a height of its own")
+  }
+
+  "h{sign(height.stretches)}{size}"
 }
 
 table stroke(is_top_or_bottom: Bool, is_side: Bool, widens: Bool, lengthens: Bool) -> u8 {

@@ -3,7 +3,7 @@
 import random
 import server/scenarios
 import ./commands { expect_report }
-import ./dimensions { Aspect }
+import ./dimensions { Shape }
 import ./division
 import ./drawing { DrawnBox }
 import ./geometry { Rect, Span }
@@ -253,7 +253,10 @@ test "twins move a story's edge in their own row alone" {
   (grid, expected) =
     each(("baS/dcS/ee.", [(400, 790), (400, 791)]), ("baS/dc.", [(400, 790), (400, 790)]))
   var boxes = sketched_boxes(grid)
-  for edit box in boxes[..2] { box.sizing.aspect = Aspect { across: 1, down: 1 } }
+  for edit box in boxes[..2] {
+    box.sizing.height.rule = :shape(Shape { across: 1, down: 1 })
+  }
+
   expect edges_among(boxes, 901) == expected
 }
 

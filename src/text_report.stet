@@ -1,6 +1,6 @@
 // Writes a page and its screens for people to read.
 import unicode
-import ./dimensions { Extent }
+import ./dimensions { HeightRule, Sizing }
 import ./page { Page, Screen }
 import ./placement { Piece }
 import ./tree { Node, Part }
@@ -24,9 +24,7 @@ pub fn write(compiled: Page, screens: [Screen]) -> Text {
 
 fn add_node(edit out: Text, node: Node, depth: Int, suffix: Str) {
   name = if node.body is :box(box) { " {box.name}" } else { "" }
-  limit = if node.sizing.max_width is some(most) { " w<={most}" } else { "" }
-  sizes = "w{extent_text(node.sizing.width)}{limit} h{height_text(node)}"
-  out += "{"  ".repeat(depth)}{node.kind()}{name} {sizes}{suffix}\n"
+  out += "{"  ".repeat(depth)}{node.kind()}{name} {sizing_text(node.sizing)}{suffix}\n"
   if node.body is :group(_, parts) { add_parts(edit out, parts, depth + 1) }
 }
 
@@ -42,18 +40,24 @@ fn add_parts(edit out: Text, parts: [Part], depth: Int) {
   }
 }
 
-fn extent_text(extent: Extent) -> Text { "{relation(extent)}{extent.least}" }
-
-fn relation(extent: Extent) -> Str {
-  if extent.stretches { ">=" } else { "=" }
+fn sizing_text(sizing: Sizing) -> Text {
+  Sizing { width, height, max_width } = sizing
+  limit = if max_width is some(most) { " w<={most}" } else { "" }
+  height_text = "h{relation(height.stretches)}{rule_text(height.rule)}"
+  "w{relation(width.stretches)}{width.least}{limit} {height_text}"
 }
 
-fn height_text(node: Node) -> Text {
-  height = node.sizing.height
-  if not node.has_shape { return extent_text(height) }
-  aspect = node.sizing.aspect else return "{relation(height)}auto"
-  plus = if height.least > 0 { "+{height.least}" } else { "" }
-  "{relation(height)}{aspect.across}:{aspect.down}{plus}"
+fn relation(stretches: Bool) -> Str {
+  if stretches { ">=" } else { "=" }
+}
+
+fn rule_text(rule: HeightRule) -> Text {
+  match rule {
+    :pixels(pixels) => "{pixels}"
+    :shape(shape) if shape.plus == 0 => "{shape.across}:{shape.down}"
+    :shape(shape) => "{shape.across}:{shape.down}+{shape.plus}"
+    :auto => "auto"
+  }
 }
 
 fn add_screen(edit out: Text, compiled: Page, screen: Screen) {

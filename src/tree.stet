@@ -1,5 +1,5 @@
 // A layout as nested rows and columns, which holds for any screen width.
-import ./dimensions { Extent, Sizing }
+import ./dimensions { Height, Sizing, Width }
 import ./drawing { DrawnBox }
 import ./geometry { Axis }
 import ./tracks { Track }
@@ -30,71 +30,73 @@ pub table Blank | is_in_text: Bool | is_in_json: Bool | is_listed_when_empty: Bo
   overflow      | false            | false            | false
 }
 
-pub type Node {
-  pub readonly sizing: Sizing,
-  pub readonly body: Body,
-  // Whether a box in it has an aspect. If so, `sizing` has only the height that any width needs.
-  pub readonly has_shape: Bool,
-}
-  claim @has_shape == match @body {
-    :box(box) => box.sizing.aspect is not none
-    :group(_, parts) => parts.any(part => part.has_shape())
+pub type Node { pub readonly sizing: Sizing, pub readonly body: Body }
+  claim match @body {
+    :box(box) => @sizing == box.sizing
+    :group(_, parts) => if parts.any(part => part.has_shape()) {
+      @sizing.height.rule is :auto
+    } else {
+      @sizing.height.rule is :pixels(_)
+    }
   }
 
   // A node's least size is enough for everything in it.
-  claim if @body is :box(box) { @sizing == box.sizing }
   claim if @body is :group(axis, parts) {
-    @sizing.extent(axis).least == parts.sum(part => part.track.least) and every part in parts {
-      part.least(axis) <= part.track.least
-        and part.least(axis.other()) <= @sizing.extent(axis.other()).least
-    }
+    parts.all(part => part.least(axis) <= part.track.least)
+      and (if @sizing.least(axis) is some(least) { least == parts.sum(part => part.track.least) })
+      and if @sizing.least(axis.other()) is some(least) {
+        every part in parts { part.least(axis.other()) <= least }
+      }
   }
 
   // It's no more than that, so a screen is never refused for pixels that nothing needs.
   claim if @body is :group(axis, parts) {
-    least = @sizing.extent(axis.other()).least
     parts.all(part => part.asks_for_its_size(axis))
-      and (least == 0 or parts.any(part => part.least(axis.other()) == least))
+      and if @sizing.least(axis.other()) is some(least) {
+        least == 0 or parts.any(part => part.least(axis.other()) == least)
+      }
   }
 
-pub fn Node.of_box(take box: DrawnBox) -> Node {
-  Node { sizing: box.sizing, has_shape: box.sizing.aspect is not none, body: :box(box) }
-}
+pub fn Node.of_box(take box: DrawnBox) -> Node { Node { sizing: box.sizing, body: :box(box) } }
 
 pub fn Node.of_parts(axis: Axis, take parts: List<Part>) -> Node {
   require every part in parts { part.least(axis) <= part.track.least }
   proved require parts.all(part => part.asks_for_its_size(axis))
 
-  lengthwise = Extent {
-    least: parts.sum(part => part.track.least),
-    stretches: parts.any(part => part.stretches(axis)),
+  length: Size = parts.sum(part => part.track.least)
+  width = Width {
+    least: if axis is :across { length } else { thickness(parts, :across) },
+    stretches: parts.any(part => part.stretches(:across)),
   }
 
-  crosswise = thickness(parts, axis.other())
-  sizing = match axis {
-    :across => Sizing {
-      width: lengthwise,
-      height: crosswise,
-      max_width: if lengthwise.stretches { row_maximum(parts) } else { none },
-    }
-    :down => Sizing {
-      width: crosswise,
-      height: lengthwise,
-      max_width: if crosswise.stretches { column_maximum(parts) } else { none },
-    }
+  height = Height {
+    rule: if parts.any(part => part.has_shape()) {
+      :auto
+    } else {
+      :pixels(if axis is :down { length } else { thickness(parts, :down) })
+    },
+    stretches: parts.any(part => part.stretches(:down)),
   }
 
-  Node { sizing, has_shape: parts.any(part => part.has_shape()), body: :group(axis, parts) }
+  max_width = if not width.stretches {
+    none
+  } else if axis is :across {
+    row_maximum(parts)
+  } else {
+    column_maximum(parts)
+  }
+
+  Node { sizing: Sizing { width, height, max_width }, body: :group(axis, parts) }
 }
 
 // A row's height, or a column's width.
-fn thickness(parts: [Part], axis: Axis) -> Extent {
-  claim every part in parts { part.least(axis) <= result.least }
-  claim result.least == 0 or parts.any(part => part.least(axis) == result.least)
+fn thickness(parts: [Part], axis: Axis) -> Size {
+  claim every part in parts { part.least(axis) <= result }
+  claim result == 0 or parts.any(part => part.least(axis) == result)
 
   var least: Size = 0
   for part in parts { least = max(least, part.least(axis)) }
-  Extent { least, stretches: parts.any(part => part.stretches(axis)) }
+  least
 }
 
 // A drawn blank stretches without end, so a row that has one has no maximum.
@@ -109,16 +111,20 @@ fn column_maximum(parts: [Part]) -> Size? {
   most
 }
 
-// The room that the boxes in this part need.
+// The room that it asks for before there's a screen. A height with a shape in it asks for none, and
+// gets its room once it has been measured.
+pub fn Node.least(self, axis: Axis) -> Size { @sizing.least(axis) else 0 }
+
+// The room that the boxes in this part ask for.
 pub fn Part.least(self, axis: Axis) -> Size {
-  if @content is :node(node) { node.sizing.extent(axis).least } else { 0 }
+  if @content is :node(node) { node.least(axis) } else { 0 }
 }
 
 // A node's track asks for just what the node needs, and a blank's for nothing.
 pub spec fn Part.asks_for_its_size(self, axis: Axis) -> Bool {
   match @content {
-    :node(node) => @track.least == node.sizing.extent(axis).least
-      and (node.sizing.extent(axis).stretches or @track.weight == 0)
+    :node(node) => @track.least == node.least(axis)
+      and (node.sizing.stretches(axis) or @track.weight == 0)
       and @track.most == node.sizing.most(axis)
       and not @track.takes_rest
     :blank(_) => @track.least == 0
@@ -128,10 +134,10 @@ pub spec fn Part.asks_for_its_size(self, axis: Axis) -> Bool {
 
 // Only boxes make a group stretch. Blanks just take up what's left in it.
 fn Part.stretches(self, axis: Axis) -> Bool {
-  @content is :node(node) and node.sizing.extent(axis).stretches
+  @content is :node(node) and node.sizing.stretches(axis)
 }
 
-pub fn Part.has_shape(self) -> Bool { @content is :node(node) and node.has_shape }
+pub fn Part.has_shape(self) -> Bool { @content is :node(node) and node.sizing.has_shape() }
 
 pub fn Node.kind(self) -> Str {
   match @body {

@@ -1,19 +1,21 @@
 import server/scenarios
 import ./commands { expect_report }
-import ./dimensions { Aspect, Extent, Sizing }
+import ./dimensions { Height, Shape, Sizing, Width }
 import ./drawing { DrawnBox }
 import ./geometry { Rect, Span }
 import ./tracks { Track }
 import ./tree { Node }
 
-const square = Aspect { across: 1, down: 1 }
+const square = Shape { across: 1, down: 1 }
 
-fn story(weight: Size, least: Size = 1, most: Size? = none, aspect: Aspect? = none) -> Part {
+fn story(weight: Size, least: Size = 1, most: Size? = none, shape: Shape? = none) -> Part {
   sizing = Sizing {
-    width: Extent { least, stretches: weight > 0 },
-    height: Extent { least: 10, stretches: false },
+    width: Width { least, stretches: weight > 0 },
+    height: Height {
+      rule: if shape is some(terms) { :shape(terms) } else { :pixels(10) },
+      stretches: false,
+    },
     max_width: most,
-    aspect,
   }
 
   side = Span { start: 0, end: 9 }
@@ -34,7 +36,7 @@ fn rest_blank() -> Part {
 }
 
 test "twins can have different shapes, and needn't be neighbours" {
-  wide = story(5, aspect: Aspect { across: 16, down: 9 })
+  wide = story(5, shape: Shape { across: 16, down: 9 })
   expect find([picture(5), picture(6), story(5), wide]) == [true, false, false, true]
 }
 
