@@ -164,3 +164,126 @@ test "--json describes the blank that ends a fixed group, but not an overflow" w
   ]
   expect_report(source, "--width 800 --width 801 --json", json.pretty(expected.join("")) + "\n")
 }
+
+test "a sidebar's box that's drawn narrower takes nothing from the stories" with scenarios {
+  source = """
+    layout desktop 900 gap=10
+    +~~~~~~~~~~~~~~~~~~+ +-----------------------+
+    | lead h=100       | | most-read w=300 h=100 |
+    +~~~~~~~~~~~~~~~~~~+ +-----------------------+
+    +~~~~~~~~~~~~~~~~~~+ +----------------+
+    | world h=100      | | ad w=300 h=100 |
+    +~~~~~~~~~~~~~~~~~~+ +----------------+
+    +~~~~~~~~~~~~~~~~~~+
+    | sport h=100      |
+    +~~~~~~~~~~~~~~~~~~+
+    """
+  expected = """
+    reading order
+      1. lead
+      2. most-read
+      3. world
+      4. ad
+      5. sport
+
+    layout desktop 900 gap=10 margin=0
+      column w>=311 h=320
+        row w>=311 h=100
+          box lead w>=1 h=100
+          box most-read w=300 h=100
+        row w>=311 h=210
+          column w>=1 h=210
+            box world w>=1 h=100
+            box sport w>=1 h=100
+          column w=300 h=100
+            box ad w=300 h=100
+
+    screen 1280 x 320 (desktop)
+      box          x    y  width  height
+      lead         0    0    970     100
+      most-read  980    0    300     100
+      world        0  110    970     100
+      ad         980  110    300     100
+      sport        0  220    970     100
+      row at 0,0: lead 970 + gap 10 + most-read 300 = 1280
+      row at 0,110: group 970 + gap 10 + group 300 = 1280
+
+    """
+  expect_report(source, "--width 1280", expected)
+}
+
+test "a blank counts only the columns that are left, and a centred row keeps its own"
+    with scenarios {
+  source = """
+    # The tablet's ad is centred, so it keeps its blanks.
+    layout tablet 600 gap=10
+    +--------------------------------+ +~~~~~~~+
+    | sections w=200 h=50            | | lead  |
+    |                                | | h=50  |
+    +--------------------------------+ +~~~~~~~+
+                 +----------------+
+                 | ad w=200 h=100 |
+                 +----------------+
+    +~~~~~~~~~~~~~~~~~~~~~~~~~~~~~~~~~~~~~~~~~~+
+    | world h=100                              |
+    +~~~~~~~~~~~~~~~~~~~~~~~~~~~~~~~~~~~~~~~~~~+
+
+    # Six of the eleven empty columns after this ad are under sections, which leaves five, as above.
+    layout desktop 900 gap=10
+    +----------------------+     +~~~~~~~~~~~~~~~~~~+
+    | sections w=200 h=100 |     | lead h=100       |
+    +----------------------+     +~~~~~~~~~~~~~~~~~~+
+    +----------------+           +~~~~~~~~~~~~~~~~~~+
+    | ad w=200 h=100 |           | world h=100      |
+    +----------------+           +~~~~~~~~~~~~~~~~~~+
+    """
+  expected = """
+    reading order
+      1. sections
+      2. lead
+      3. ad
+      4. world
+
+    layout tablet 600 gap=10 margin=0
+      column w>=211 h=270
+        row w>=211 h=50
+          box sections w=200 h=50
+          box lead w>=1 h=50
+        row w=200 h=100
+          blank share=13
+          box ad w=200 h=100
+          blank share=13
+        box world w>=1 h=100
+
+    layout desktop 900 gap=10 margin=0
+      column w>=211 h=210
+        row w>=211 h=100
+          box sections w=200 h=100
+          blank share=4
+          box lead w>=1 h=100 share=21
+        row w>=211 h=100
+          box ad w=200 h=100
+          blank share=4
+          box world w>=1 h=100 share=21
+
+    screen 700 x 270 (tablet)
+      box         x    y  width  height
+      sections    0    0    200      50
+      lead      210    0    490      50
+      ad        250   60    200     100
+      world       0  170    700     100
+      row at 0,0: sections 200 + gap 10 + lead 490 = 700
+      row at 0,60: blank 250 + ad 200 + blank 250 = 700
+
+    screen 1200 x 210 (desktop)
+      box         x    y  width  height
+      sections    0    0    200     100
+      lead      370    0    830     100
+      ad          0  110    200     100
+      world     370  110    830     100
+      row at 0,0: sections 200 + blank 160 + gap 10 + lead 830 = 1200
+      row at 0,110: ad 200 + blank 160 + gap 10 + world 830 = 1200
+
+    """
+  expect_report(source, "--width 700 --width 1200", expected)
+}
