@@ -1,6 +1,8 @@
-// Writes notes all over random files, both sound and damaged, to test that a note changes nothing
-// but the line numbers in messages.
+// Tests comments, declarations and spaces. Notes are written all over random files, both sound and
+// damaged, to test that they change nothing but the line numbers in messages. Examples follow.
 import random
+import server/scenarios
+import ./commands { expect_refusal, expect_report }
 import ./mistake { Mistake }
 import ./page
 import ./random_pages { random_page }
@@ -151,4 +153,269 @@ test "any other space with something after it is refused, by its line and code p
     expect outcome_of(above + [line] + lines[at + 1..])
       == :refused([Mistake { line: above.size + 1, message }])
   }
+}
+
+test "a comment between two empty lines makes no blank" with scenarios {
+  source = """
+    layout desktop 1024 gap=16 margin=24
+    +~~~~~~~~~~~~~~~~~~~~+ +------------------+
+    | lead h=300         | | rail w=300 h=900 |
+    +~~~~~~~~~~~~~~~~~~~~+ +------------------+
+
+    # Swap this at noon.
+
+    +~~~~~~~~~~~~~~~~~~~~+
+    | second h=200       |
+    +~~~~~~~~~~~~~~~~~~~~+
+    """
+  expected = """
+    reading order
+      1. lead
+      2. rail
+      3. second
+
+    layout desktop 1024 gap=16 margin=24
+      row w>=317 h=900
+        column w>=1 h=516
+          box lead w>=1 h=300
+          box second w>=1 h=200
+        column w=300 h=900
+          box rail w=300 h=900
+
+    screen 1280 x 948 (desktop)
+      box       x    y  width  height
+      lead     24   24    916     300
+      rail    956   24    300     900
+      second   24  340    916     200
+      row at 24,24: group 916 + gap 16 + group 300 = 1232
+
+    """
+  expect_report(source, "--width 1280", expected)
+}
+
+test "a declaration between two empty lines makes no blank" with scenarios {
+  source = """
+    layout desktop 1024 gap=16 margin=24
+    +~~~~~~~~~~~~~~~~~~~~+ +------------------+
+    | lead h=300         | | rail w=300 h=900 |
+    +~~~~~~~~~~~~~~~~~~~~+ +------------------+
+
+    optional second
+
+    +~~~~~~~~~~~~~~~~~~~~+
+    | second h=200       |
+    +~~~~~~~~~~~~~~~~~~~~+
+    """
+  expected = """
+    reading order
+      1. lead
+      2. rail
+      3. second
+
+    layout desktop 1024 gap=16 margin=24
+      row w>=317 h=900
+        column w>=1 h=516
+          box lead w>=1 h=300
+          box second w>=1 h=200
+        column w=300 h=900
+          box rail w=300 h=900
+
+    screen 1440 x 948 (desktop)
+      box        x    y  width  height
+      lead      24   24   1076     300
+      rail    1116   24    300     900
+      second    24  340   1076     200
+      row at 24,24: group 1076 + gap 16 + group 300 = 1392
+
+    """
+  expect_report(source, "--width 1440", expected)
+}
+
+test "a comment can cross a box, and adds nothing to its drawn height" with scenarios {
+  source = """
+    layout desktop 1024 gap=16 margin=24
+    +~~~~~~~~~~~~~~~~~~~~+ +------------------+
+    : lead h>=100        : | rail w=300 h=900 |
+    # : w>=990           : |                  |
+    +~~~~~~~~~~~~~~~~~~~~+ |                  |
+        # The second story starts here.
+    +~~~~~~~~~~~~~~~~~~~~+ |                  |
+    : second h>=100      : |                  |
+    +~~~~~~~~~~~~~~~~~~~~+ +------------------+
+    """
+  expected = """
+    reading order
+      1. lead
+      2. second
+      3. rail
+
+    layout desktop 1024 gap=16 margin=24
+      row w>=317 h>=900
+        column w>=1 h>=216
+          box lead w>=1 h>=100 share=3
+          box second w>=1 h>=100 share=3
+        box rail w=300 h=900
+
+    screen 1280 x 948 (desktop)
+      box       x    y  width  height
+      lead     24   24    916     442
+      second   24  482    916     442
+      rail    956   24    300     900
+      row at 24,24: group 916 + gap 16 + rail 300 = 1232
+
+    """
+  expect_report(source, "--width 1280", expected)
+}
+
+test "three empty lines make a blank, though a comment is among them" with scenarios {
+  source = """
+    layout desktop 1024 gap=16 margin=24
+    +~~~~~~~~~~~~~~~~~~~~+ +------------------+
+    | lead h=300         | | rail w=300 h=900 |
+    +~~~~~~~~~~~~~~~~~~~~+ +------------------+
+
+
+    # Keep this at the foot of the rail.
+
+    +~~~~~~~~~~~~~~~~~~~~+
+    | second h=200       |
+    +~~~~~~~~~~~~~~~~~~~~+
+    """
+  expected = """
+    reading order
+      1. lead
+      2. rail
+      3. second
+
+    layout desktop 1024 gap=16 margin=24
+      row w>=317 h=900
+        column w>=1 h=516
+          box lead w>=1 h=300
+          blank
+          box second w>=1 h=200
+        column w=300 h=900
+          box rail w=300 h=900
+
+    screen 1280 x 948 (desktop)
+      box       x    y  width  height
+      lead     24   24    916     300
+      rail    956   24    300     900
+      second   24  724    916     200
+      row at 24,24: group 916 + gap 16 + group 300 = 1232
+
+    """
+  expect_report(source, "--width 1280", expected)
+}
+
+test "a contradiction's line numbers count comments and declarations" with scenarios {
+  source = """
+    layout phone 320
+    # Weather goes first
+    # during a storm.
+    +~~~~~~~~~~~~~~+
+    | weather h=64 |
+    +~~~~~~~~~~~~~~+
+    +~~~~~~~~~~~~~~+
+    | lead h=240   |
+    +~~~~~~~~~~~~~~+
+    layout desktop 900
+    # As on any day.
+    required lead
+    +~~~~~~~~~~~~+ +~~~~~~~~~~~~~~+
+    | lead h=400 | | weather h=80 |
+    +~~~~~~~~~~~~+ +~~~~~~~~~~~~~~+
+    """
+  expected = """
+    stdin:4: the layouts contradict each other on the reading order of weather, lead
+      phone has weather above lead (line 4)
+      desktop has lead left of weather (line 13)
+    """
+  expect_refusal(source, expected)
+}
+
+test "a mistake below a comment in a box has its line in the file" with scenarios {
+  source = """
+    layout phone 320
+    # The top story
+    +~~~~~~~~~~~~+
+    | lead       |
+    # | h=200      |
+    | h=tall     |
+    +~~~~~~~~~~~~+
+    """
+  expect_refusal(source, "stdin:6: 'tall' isn't a number of pixels from 1 to 1,000,000,000")
+}
+
+test "a tab can come before a comment, or at the end of a line" with scenarios {
+  source = """
+    layout phone 320 gap=8
+    \t# Top of the page
+    +~~~~~~~~~~~~~~+
+    | lead h=240   |\t# top story
+    +~~~~~~~~~~~~~~+\t
+    \t
+    +~~~~~~~~~~~~~~+
+    | weather h=64 |
+    +~~~~~~~~~~~~~~+
+    """
+  expected = """
+    reading order
+      1. lead
+      2. weather
+
+    layout phone 320 gap=8 margin=0
+      column w>=1 h=312
+        box lead w>=1 h=240
+        box weather w>=1 h=64
+
+    screen 375 x 312 (phone)
+      box      x    y  width  height
+      lead     0    0    375     240
+      weather  0  248    375      64
+
+    """
+  expect_report(source, "--width 375", expected)
+}
+
+test "any space can come before a comment, or at the end of a line" with scenarios {
+  source = """
+    \u{3000}# 朝の版
+    layout phone 320 gap=8\u{3000}# 幅
+    +~~~~~~~~~~~~~~+\u{a0}
+    | lead h=240   |\u{3000}\t# Swap this at noon.
+    \u{a0}\u{a0}# | w>=480     |
+    +~~~~~~~~~~~~~~+
+    \u{2003}
+    \u{3000}# One empty line is no blank.
+    +~~~~~~~~~~~~~~+
+    | weather h=64 |
+    +~~~~~~~~~~~~~~+
+    """
+  expected = """
+    reading order
+      1. lead
+      2. weather
+
+    layout phone 320 gap=8 margin=0
+      column w>=1 h=312
+        box lead w>=1 h=240
+        box weather w>=1 h=64
+
+    screen 375 x 312 (phone)
+      box      x    y  width  height
+      lead     0    0    375     240
+      weather  0  248    375      64
+
+    """
+  expect_report(source, "--width 375", expected)
+}
+
+test "an ideographic space in a box is refused, by its line and its code point" with scenarios {
+  source = """
+    layout phone 320
+    +~~~~~~~~~~~~~+
+    | lead\u{3000}h=240 |
+    +~~~~~~~~~~~~~+
+    """
+  expect_refusal(source, "stdin:3: use a plain space, and not U+3000")
 }

@@ -1,5 +1,7 @@
 // Finds the forms that a file may use by trying many, to test that the hints list just those.
 import unicode
+import server/scenarios
+import ./commands { expect_refusal }
 import ./wireframe
 
 const readme: Str = embed "../README.md"
@@ -48,4 +50,25 @@ test "the hint for a size lists just the sizes that are accepted, and a shape" {
   }
 
   expect listed.any(word => word.has(':') and is_size(word))
+}
+
+test "the hint for a heading has max" with scenarios {
+  source = """
+    layout phone 320 mx=400
+    +~~~~~~~~~~~~+
+    | lead h=240 |
+    +~~~~~~~~~~~~+
+    """
+  expect_refusal(source, "stdin:1: expected 'layout NAME WIDTH [gap=N] [margin=N] [max=N]'")
+}
+
+test "the hint for a size has maximums and shapes" with scenarios {
+  source = """
+    layout phone 320
+    +~~~~~~~~~~~~+
+    | lead h<=5  |
+    +~~~~~~~~~~~~+
+    """
+  hint = "write w=N, w>=N, w<=N, h=N or h>=N, or a shape such as h=16:9"
+  expect_refusal(source, "stdin:3: 'h<=5' isn't a size: {hint}")
 }

@@ -148,228 +148,6 @@ test "a damaged wireframe is laid out or refused, and never panics" (edits: [(u1
   expect text_report.write(compiled, screens).count("\nscreen ") == screens.size
 }
 
-test "a comment between two empty lines makes no blank" with scenarios {
-  source = """
-    layout desktop 1024 gap=16 margin=24
-    +~~~~~~~~~~~~~~~~~~~~+ +------------------+
-    | lead h=300         | | rail w=300 h=900 |
-    +~~~~~~~~~~~~~~~~~~~~+ +------------------+
-
-    # Swap this at noon.
-
-    +~~~~~~~~~~~~~~~~~~~~+
-    | second h=200       |
-    +~~~~~~~~~~~~~~~~~~~~+
-    """
-  expected = """
-    reading order
-      1. lead
-      2. rail
-      3. second
-
-    layout desktop 1024 gap=16 margin=24
-      row w>=317 h=900
-        column w>=1 h=516
-          box lead w>=1 h=300
-          box second w>=1 h=200
-        column w=300 h=900
-          box rail w=300 h=900
-
-    screen 1280 x 948 (desktop)
-      box       x    y  width  height
-      lead     24   24    916     300
-      rail    956   24    300     900
-      second   24  340    916     200
-      row at 24,24: group 916 + gap 16 + group 300 = 1232
-
-    """
-  expect_report(source, "--width 1280", expected)
-}
-
-test "a declaration between two empty lines makes no blank" with scenarios {
-  source = """
-    layout desktop 1024 gap=16 margin=24
-    +~~~~~~~~~~~~~~~~~~~~+ +------------------+
-    | lead h=300         | | rail w=300 h=900 |
-    +~~~~~~~~~~~~~~~~~~~~+ +------------------+
-
-    optional second
-
-    +~~~~~~~~~~~~~~~~~~~~+
-    | second h=200       |
-    +~~~~~~~~~~~~~~~~~~~~+
-    """
-  expected = """
-    reading order
-      1. lead
-      2. rail
-      3. second
-
-    layout desktop 1024 gap=16 margin=24
-      row w>=317 h=900
-        column w>=1 h=516
-          box lead w>=1 h=300
-          box second w>=1 h=200
-        column w=300 h=900
-          box rail w=300 h=900
-
-    screen 1440 x 948 (desktop)
-      box        x    y  width  height
-      lead      24   24   1076     300
-      rail    1116   24    300     900
-      second    24  340   1076     200
-      row at 24,24: group 1076 + gap 16 + group 300 = 1392
-
-    """
-  expect_report(source, "--width 1440", expected)
-}
-
-test "a comment can cross a box, and adds nothing to its drawn height" with scenarios {
-  source = """
-    layout desktop 1024 gap=16 margin=24
-    +~~~~~~~~~~~~~~~~~~~~+ +------------------+
-    : lead h>=100        : | rail w=300 h=900 |
-    # : w>=990           : |                  |
-    +~~~~~~~~~~~~~~~~~~~~+ |                  |
-        # The second story starts here.
-    +~~~~~~~~~~~~~~~~~~~~+ |                  |
-    : second h>=100      : |                  |
-    +~~~~~~~~~~~~~~~~~~~~+ +------------------+
-    """
-  expected = """
-    reading order
-      1. lead
-      2. second
-      3. rail
-
-    layout desktop 1024 gap=16 margin=24
-      row w>=317 h>=900
-        column w>=1 h>=216
-          box lead w>=1 h>=100 share=3
-          box second w>=1 h>=100 share=3
-        box rail w=300 h=900
-
-    screen 1280 x 948 (desktop)
-      box       x    y  width  height
-      lead     24   24    916     442
-      second   24  482    916     442
-      rail    956   24    300     900
-      row at 24,24: group 916 + gap 16 + rail 300 = 1232
-
-    """
-  expect_report(source, "--width 1280", expected)
-}
-
-test "three empty lines make a blank, though a comment is among them" with scenarios {
-  source = """
-    layout desktop 1024 gap=16 margin=24
-    +~~~~~~~~~~~~~~~~~~~~+ +------------------+
-    | lead h=300         | | rail w=300 h=900 |
-    +~~~~~~~~~~~~~~~~~~~~+ +------------------+
-
-
-    # Keep this at the foot of the rail.
-
-    +~~~~~~~~~~~~~~~~~~~~+
-    | second h=200       |
-    +~~~~~~~~~~~~~~~~~~~~+
-    """
-  expected = """
-    reading order
-      1. lead
-      2. rail
-      3. second
-
-    layout desktop 1024 gap=16 margin=24
-      row w>=317 h=900
-        column w>=1 h=516
-          box lead w>=1 h=300
-          blank
-          box second w>=1 h=200
-        column w=300 h=900
-          box rail w=300 h=900
-
-    screen 1280 x 948 (desktop)
-      box       x    y  width  height
-      lead     24   24    916     300
-      rail    956   24    300     900
-      second   24  724    916     200
-      row at 24,24: group 916 + gap 16 + group 300 = 1232
-
-    """
-  expect_report(source, "--width 1280", expected)
-}
-
-test "a contradiction's line numbers count comments and declarations" with scenarios {
-  source = """
-    layout phone 320
-    # Weather goes first
-    # during a storm.
-    +~~~~~~~~~~~~~~+
-    | weather h=64 |
-    +~~~~~~~~~~~~~~+
-    +~~~~~~~~~~~~~~+
-    | lead h=240   |
-    +~~~~~~~~~~~~~~+
-    layout desktop 900
-    # As on any day.
-    required lead
-    +~~~~~~~~~~~~+ +~~~~~~~~~~~~~~+
-    | lead h=400 | | weather h=80 |
-    +~~~~~~~~~~~~+ +~~~~~~~~~~~~~~+
-    """
-  expected = """
-    stdin:4: the layouts contradict each other on the reading order of weather, lead
-      phone has weather above lead (line 4)
-      desktop has lead left of weather (line 13)
-    """
-  expect_refusal(source, expected)
-}
-
-test "a mistake below a comment in a box has its line in the file" with scenarios {
-  source = """
-    layout phone 320
-    # The top story
-    +~~~~~~~~~~~~+
-    | lead       |
-    # | h=200      |
-    | h=tall     |
-    +~~~~~~~~~~~~+
-    """
-  expect_refusal(source, "stdin:6: 'tall' isn't a number of pixels from 1 to 1,000,000,000")
-}
-
-test "a tab can come before a comment, or at the end of a line" with scenarios {
-  source = """
-    layout phone 320 gap=8
-    \t# Top of the page
-    +~~~~~~~~~~~~~~+
-    | lead h=240   |\t# top story
-    +~~~~~~~~~~~~~~+\t
-    \t
-    +~~~~~~~~~~~~~~+
-    | weather h=64 |
-    +~~~~~~~~~~~~~~+
-    """
-  expected = """
-    reading order
-      1. lead
-      2. weather
-
-    layout phone 320 gap=8 margin=0
-      column w>=1 h=312
-        box lead w>=1 h=240
-        box weather w>=1 h=64
-
-    screen 375 x 312 (phone)
-      box      x    y  width  height
-      lead     0    0    375     240
-      weather  0  248    375      64
-
-    """
-  expect_report(source, "--width 375", expected)
-}
-
 test "a box is held at a bound only if the row's final rate would take it past" with scenarios {
   source = """
     layout tablet 700 gap=10
@@ -1000,103 +778,4 @@ test "the example's two pictures are the same size on every screen" {
       .map(box => (box.area.across.length(), box.area.down.length()))
     expect sizes[0] == sizes[1]
   }
-}
-
-test "any space can come before a comment, or at the end of a line" with scenarios {
-  source = """
-    \u{3000}# 朝の版
-    layout phone 320 gap=8\u{3000}# 幅
-    +~~~~~~~~~~~~~~+\u{a0}
-    | lead h=240   |\u{3000}\t# Swap this at noon.
-    \u{a0}\u{a0}# | w>=480     |
-    +~~~~~~~~~~~~~~+
-    \u{2003}
-    \u{3000}# One empty line is no blank.
-    +~~~~~~~~~~~~~~+
-    | weather h=64 |
-    +~~~~~~~~~~~~~~+
-    """
-  expected = """
-    reading order
-      1. lead
-      2. weather
-
-    layout phone 320 gap=8 margin=0
-      column w>=1 h=312
-        box lead w>=1 h=240
-        box weather w>=1 h=64
-
-    screen 375 x 312 (phone)
-      box      x    y  width  height
-      lead     0    0    375     240
-      weather  0  248    375      64
-
-    """
-  expect_report(source, "--width 375", expected)
-}
-
-test "an ideographic space in a box is refused, by its line and its code point" with scenarios {
-  source = """
-    layout phone 320
-    +~~~~~~~~~~~~~+
-    | lead\u{3000}h=240 |
-    +~~~~~~~~~~~~~+
-    """
-  expect_refusal(source, "stdin:3: use a plain space, and not U+3000")
-}
-
-test "a name can have any number, a joiner or a dot in it" with scenarios {
-  source = """
-    layout phone 320 gap=8
-    +~~~~~~~~~~~~~~~~~+
-    | 二〇二七 h=100  |
-    +~~~~~~~~~~~~~~~~~+
-    +~~~~~~~~~~~~~~~~~+
-    | تازه\u{200c}ها h=80     |
-    +~~~~~~~~~~~~~~~~~+
-    +~~~~~~~~~~~~~~~~~+
-    | col·lecció h=60 |
-    +~~~~~~~~~~~~~~~~~+
-    """
-  expected = """
-    reading order
-      1. 二〇二七
-      2. تازه\u{200c}ها
-      3. col·lecció
-
-    layout phone 320 gap=8 margin=0
-      column w>=1 h=256
-        box 二〇二七 w>=1 h=100
-        box تازه\u{200c}ها w>=1 h=80
-        box col·lecció w>=1 h=60
-
-    screen 375 x 256 (phone)
-      box         x    y  width  height
-      二〇二七    0    0    375     100
-      تازه\u{200c}ها      0  108    375      80
-      col·lecció  0  196    375      60
-
-    """
-  expect_report(source, "--width 375", expected)
-}
-
-test "the hint for a heading has max" with scenarios {
-  source = """
-    layout phone 320 mx=400
-    +~~~~~~~~~~~~+
-    | lead h=240 |
-    +~~~~~~~~~~~~+
-    """
-  expect_refusal(source, "stdin:1: expected 'layout NAME WIDTH [gap=N] [margin=N] [max=N]'")
-}
-
-test "the hint for a size has maximums and shapes" with scenarios {
-  source = """
-    layout phone 320
-    +~~~~~~~~~~~~+
-    | lead h<=5  |
-    +~~~~~~~~~~~~+
-    """
-  hint = "write w=N, w>=N, w<=N, h=N or h>=N, or a shape such as h=16:9"
-  expect_refusal(source, "stdin:3: 'h<=5' isn't a size: {hint}")
 }

@@ -106,3 +106,38 @@ test "a joiner straight after a box's left side starts its name" with scenarios 
     """
   expect_report(source, "--width 375", expected)
 }
+
+test "a name can have any number, a joiner or a dot in it" with scenarios {
+  source = """
+    layout phone 320 gap=8
+    +~~~~~~~~~~~~~~~~~+
+    | 二〇二七 h=100  |
+    +~~~~~~~~~~~~~~~~~+
+    +~~~~~~~~~~~~~~~~~+
+    | تازه\u{200c}ها h=80     |
+    +~~~~~~~~~~~~~~~~~+
+    +~~~~~~~~~~~~~~~~~+
+    | col·lecció h=60 |
+    +~~~~~~~~~~~~~~~~~+
+    """
+  expected = """
+    reading order
+      1. 二〇二七
+      2. تازه\u{200c}ها
+      3. col·lecció
+
+    layout phone 320 gap=8 margin=0
+      column w>=1 h=256
+        box 二〇二七 w>=1 h=100
+        box تازه\u{200c}ها w>=1 h=80
+        box col·lecció w>=1 h=60
+
+    screen 375 x 256 (phone)
+      box         x    y  width  height
+      二〇二七    0    0    375     100
+      تازه\u{200c}ها      0  108    375      80
+      col·lecció  0  196    375      60
+
+    """
+  expect_report(source, "--width 375", expected)
+}
