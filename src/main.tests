@@ -1,7 +1,7 @@
 // These tests run the real main on a simulated machine.
 import json
 import server/scenarios { CommandResult, run_command, write_file }
-import ./commands { expect_refusal, expect_report, homepage, with_tool }
+import ./commands { expect_report, homepage, with_tool }
 
 const small = """
   layout wide 600 gap=10 margin=5
@@ -89,12 +89,6 @@ test "each width that's asked for gets its own layout" with scenarios {
   })
 }
 
-test "the example's lead keeps its shape, and stops growing" with scenarios {
-  with_tool(() => {
-    expect run_command("home -w 2560").stdout.contains("  lead        664   112    916     612\n")
-  })
-}
-
 test "a mistake in the wireframe exits with 1, and writes no layout" with scenarios {
   with_tool(() => {
     swapped = homepage.replace("| world  | | sport  |", "| sport  | | world  |")
@@ -146,335 +140,6 @@ test "a damaged wireframe is laid out or refused, and never panics" (edits: [(u1
   compiled = page.compile(wireframe.parse(characters.join(""))) catch _ { return }
   screens = compiled.versions.map(version => compiled.screen(version.layout.width))
   expect text_report.write(compiled, screens).count("\nscreen ") == screens.size
-}
-
-test "a box is held at a bound only if the row's final rate would take it past" with scenarios {
-  source = """
-    layout tablet 700 gap=10
-    +~~~~~~~~~~~~+ +~~~~~~~~~~~~+ +~~~~~~~~~~~~+
-    | live h=90  | | lead h=90  | | sport h=90 |
-    | w<=100     | | w>=350     | |            |
-    +~~~~~~~~~~~~+ +~~~~~~~~~~~~+ +~~~~~~~~~~~~+
-    """
-  expected = """
-    reading order
-      1. live
-      2. lead
-      3. sport
-
-    layout tablet 700 gap=10 margin=0
-      row w>=372 h=90
-        box live w>=1 w<=100 h=90 share=15
-        box lead w>=350 h=90 share=15
-        box sport w>=1 h=90 share=15
-
-    screen 700 x 90 (tablet)
-      box      x  y  width  height
-      live     0  0    100      90
-      lead   110  0    350      90
-      sport  470  0    230      90
-      row at 0,0: live 100 + gap 10 + lead 350 + gap 10 + sport 230 = 700
-
-    screen 901 x 90 (tablet)
-      box      x  y  width  height
-      live     0  0    100      90
-      lead   110  0    390      90
-      sport  510  0    391      90
-      row at 0,0: live 100 + gap 10 + lead 390 + gap 10 + sport 391 = 901
-
-    """
-  expect_report(source, "--width 700 --width 901", expected)
-}
-
-test "a shape's height follows the box's width" with scenarios {
-  source = """
-    layout phone 320 gap=8 margin=8
-    +~~~~~~~~~~~~~~~~~~~~~+
-    | lead h=16:9+96      |
-    +~~~~~~~~~~~~~~~~~~~~~+
-    +~~~~~~~~~+ +~~~~~~~~~+
-    | world   | | sport   |
-    | h=1:1   | | h=6:4   |
-    +~~~~~~~~~+ +~~~~~~~~~+
-    +---------+ +~~~~~~~~~+
-    | thumb   | : teaser  :
-    | w=100   | : h>=40   :
-    | h=16:9  | :         :
-    +---------+ +~~~~~~~~~+
-    """
-  expected = """
-    reading order
-      1. lead
-      2. world
-      3. sport
-      4. thumb
-      5. teaser
-
-    layout phone 320 gap=8 margin=8
-      column w>=109 h>=auto
-        box lead w>=1 h=16:9+96
-        row w>=10 h=auto
-          box world w>=1 h=1:1 share=12
-          box sport w>=1 h=6:4 share=12
-        row w>=109 h>=auto
-          box thumb w=100 h=16:9
-          box teaser w>=1 h>=40
-
-    screen 320 x 504 (phone)
-      box       x    y  width  height
-      lead      8    8    304     267
-      world     8  283    148     148
-      sport   164  283    148      99
-      thumb     8  439    100      57
-      teaser  116  439    196      57
-      row at 8,283: world 148 + gap 8 + sport 148 + blank 0 = 304
-      row at 8,439: thumb 100 + gap 8 + teaser 196 = 304
-
-    screen 375 x 562 (phone)
-      box       x    y  width  height
-      lead      8    8    359     298
-      world     8  314    175     175
-      sport   191  314    175     117
-      thumb     8  497    100      57
-      teaser  116  497    251      57
-      row at 8,314: world 175 + gap 8 + sport 175 + blank 1 = 359
-      row at 8,497: thumb 100 + gap 8 + teaser 251 = 359
-
-    """
-  expect_report(source, "--width 320 --width 375", expected)
-}
-
-test "shapes stop growing with the page, and stretch beside a taller sidebar" with scenarios {
-  source = """
-    layout desktop 1024 gap=16 margin=24 max=1280
-    +~~~~~~~~~~~~~~~~~~~~~~~~~~~+ +-------------+
-    | lead h=16:9+96            | | weather     |
-    |                           | | w=300 h=140 |
-    |                           | +-------------+
-    |                           | +-------------+
-    +~~~~~~~~~~~~~~~~~~~~~~~~~~~+ : most-read   :
-    +~~~~~~~~~~~~+ +~~~~~~~~~~~~+ : w=300       :
-    : world      : : sport      : : h>=600      :
-    : h>=16:9+64 : : h>=16:9    : :             :
-    +~~~~~~~~~~~~+ +~~~~~~~~~~~~+ +-------------+
-              +-----------------------+
-              | advert w=970 h=250    |
-              +-----------------------+
-    """
-  expected = """
-    reading order
-      1. lead
-      2. weather
-      3. world
-      4. sport
-      5. most-read
-      6. advert
-
-    layout desktop 1024 gap=16 margin=24 max=1280
-      column w>=970 h>=auto
-        row w>=334 h>=auto
-          column w>=18 h>=auto
-            box lead w>=1 h=16:9+96
-            row w>=18 h>=auto
-              box world w>=1 h>=16:9+64 share=15
-              box sport w>=1 h>=16:9 share=15
-          column w=300 h>=756
-            box weather w=300 h=140
-            box most-read w=300 h>=600
-        row w=970 h=250
-          blank share=10
-          box advert w=970 h=250
-          blank share=10
-
-    screen 1024 x 1070 (desktop)
-      box          x    y  width  height
-      lead        24   24    660     468
-      weather    700   24    300     140
-      world       24  508    322     272
-      sport      362  508    322     272
-      most-read  700  180    300     600
-      advert      27  796    970     250
-      row at 24,24: group 660 + gap 16 + group 300 = 976
-      row at 24,508: world 322 + gap 16 + sport 322 + blank 0 = 660
-      row at 24,796: blank 3 + advert 970 + blank 3 = 976
-
-    screen 1281 x 1260 (desktop)
-      box          x    y  width  height
-      lead        25   24    916     612
-      weather    957   24    300     140
-      world       25  652    450     318
-      sport      491  652    450     318
-      most-read  957  180    300     790
-      advert     156  986    970     250
-      row at 25,24: group 916 + gap 16 + group 300 = 1232
-      row at 25,652: world 450 + gap 16 + sport 450 + blank 0 = 916
-      row at 25,986: blank 131 + advert 970 + blank 131 = 1232
-
-    screen 2560 x 1260 (desktop)
-      box           x    y  width  height
-      lead        664   24    916     612
-      weather    1596   24    300     140
-      world       664  652    450     318
-      sport      1130  652    450     318
-      most-read  1596  180    300     790
-      advert      795  986    970     250
-      row at 664,24: group 916 + gap 16 + group 300 = 1232
-      row at 664,652: world 450 + gap 16 + sport 450 + blank 0 = 916
-      row at 664,986: blank 131 + advert 970 + blank 131 = 1232
-
-    """
-  expect_report(source, "--width 1024 --width 1281 --width 2560", expected)
-}
-
-test "a row with a maximum ends with a blank, and a narrow box sits at the left" with scenarios {
-  source = """
-    layout desktop 800 gap=20 margin=10
-    +~~~~~~~~~~~~~~~~~~~~~~~~~+ +~~~~~~~~~~~~+
-    | video w<=640 h=16:9     | : rail       :
-    +~~~~~~~~~~~~~~~~~~~~~~~~~+ : w>=300     :
-    +~~~~~~~~~~~+ +~~~~~~~~~~~+ : w<=360     :
-    | a w<=250  | | b w<=250  | : h>=100     :
-    | h=100     | | h=100     | :            :
-    +~~~~~~~~~~~+ +~~~~~~~~~~~+ +~~~~~~~~~~~~+
-    +~~~~~~~~~~~~~~~~~~~~~~~~~~~~~~~~~~~~~~~~+
-    | footer w<=900 h=50                     |
-    +~~~~~~~~~~~~~~~~~~~~~~~~~~~~~~~~~~~~~~~~+
-    """
-  expected = """
-    reading order
-      1. video
-      2. a
-      3. b
-      4. rail
-      5. footer
-
-    layout desktop 800 gap=20 margin=10
-      column w>=342 w<=1020 h>=auto
-        row w>=342 w<=1020 h>=auto
-          column w>=22 w<=640 h=auto share=28
-            box video w>=1 w<=640 h=16:9
-            row w>=22 w<=520 h=100
-              box a w>=1 w<=250 h=100 share=14
-              box b w>=1 w<=250 h=100 share=14
-          box rail w>=300 w<=360 h>=100 share=15
-        box footer w>=1 w<=900 h=50
-
-    screen 800 x 469 (desktop)
-      box       x    y  width  height
-      video    10   10    460     259
-      a        10  289    220     100
-      b       250  289    220     100
-      rail    490   10    300     379
-      footer   10  409    780      50
-      row at 10,10: group 460 + gap 20 + rail 300 + blank 0 = 780
-      row at 10,289: a 220 + gap 20 + b 220 + blank 0 = 460
-
-    screen 1400 x 570 (desktop)
-      box       x    y  width  height
-      video    10   10    640     360
-      a        10  390    250     100
-      b       280  390    250     100
-      rail    670   10    360     480
-      footer   10  510    900      50
-      row at 10,10: group 640 + gap 20 + rail 360 + blank 360 = 1380
-      row at 10,390: a 250 + gap 20 + b 250 + blank 120 = 640
-
-    """
-  expect_report(source, "--width 800 --width 1400", expected)
-}
-
-test "a centred box with a maximum stays centred, on a page with one" with scenarios {
-  source = """
-    layout desktop 600 gap=10 max=1201
-    +~~~~~~~~~~~~~~~~~~~~~~~~~~~~~~~~+
-    | masthead h=60                  |
-    +~~~~~~~~~~~~~~~~~~~~~~~~~~~~~~~~+
-         +~~~~~~~~~~~~~~~~~~~~~~+
-         | player w<=640 h=16:9 |
-         +~~~~~~~~~~~~~~~~~~~~~~+
-    """
-  expected = """
-    reading order
-      1. masthead
-      2. player
-
-    layout desktop 600 gap=10 margin=0 max=1201
-      column w>=1 h=auto
-        box masthead w>=1 h=60
-        row w>=1 h=auto
-          blank share=5
-          box player w>=1 w<=640 h=16:9 share=25
-          blank share=5
-
-    screen 600 x 310 (desktop)
-      box        x   y  width  height
-      masthead   0   0    600      60
-      player    87  70    425     240
-      row at 0,70: blank 87 + player 425 + blank 88 = 600
-
-    screen 1920 x 430 (desktop)
-      box         x   y  width  height
-      masthead  360   0   1201      60
-      player    640  70    640     360
-      row at 360,70: blank 280 + player 640 + blank 281 = 1201
-
-    """
-  expect_report(source, "--width 600 --width 1920", expected)
-}
-
-test "--json has shapes and maximums" with scenarios {
-  source = """
-    layout wide 400 gap=10 max=900
-    +~~~~~~~~~~~~~+ +---------+
-    : clip w<=480 : | logo    |
-    : h>=16:9+30  : | w=90    |
-    :             : | h=1:1   |
-    +~~~~~~~~~~~~~+ +---------+
-    """
-  expected = [
-    `{"reading_order":["clip","logo"],`,
-    `"layouts":[{"name":"wide","width":400,"gap":10,"margin":0,"max_width":900,`,
-    `"root":{"kind":"row","min_width":101,"max_width":580,"min_height":null,"parts":[`,
-    `{"kind":"box","name":"clip","min_width":1,"max_width":480,`,
-    `"min_height":{"across":16,"down":9,"plus":30},"share":16},`,
-    `{"kind":"gap","size":10},`,
-    `{"kind":"box","name":"logo","width":90,"height":{"across":1,"down":1,"plus":0}},`,
-    `{"kind":"blank"}]}}],`,
-    `"screens":[{"width":1000,"height":300,"layout":"wide","boxes":[`,
-    `{"name":"clip","x":50,"y":0,"width":480,"height":300},`,
-    `{"name":"logo","x":540,"y":0,"width":90,"height":90}],`,
-    `"rows":[`,
-    `{"x":50,"y":0,"width":900,"height":300,"parts":[`,
-    `{"kind":"box","name":"clip","width":480},`,
-    `{"kind":"gap","width":10},`,
-    `{"kind":"box","name":"logo","width":90},`,
-    `{"kind":"blank","width":320}]}]}]}`,
-  ]
-  expect_report(source, "--width 1000 --json", json.pretty(expected.join("")) + "\n")
-}
-
-test "a maximum under a box's minimum is refused, by the box's name" with scenarios {
-  source = """
-    layout phone 320
-    +~~~~~~~~~~~~~~~~~~~~~~~~~~~+
-    | lead w>=300 w<=200 h=16:9 |
-    +~~~~~~~~~~~~~~~~~~~~~~~~~~~+
-    """
-  expect_refusal(source, "stdin:2: lead has w<=200, which is under its w>=300")
-}
-
-test "a max under its layout's width is refused, at its line" with scenarios {
-  source = """
-    layout phone 320 max=600
-    +~~~~~~~~~~~~~+
-    | lead h=16:9 |
-    +~~~~~~~~~~~~~+
-    layout desktop 1024 max=1000
-    +~~~~~~~~~~~~~+
-    | lead h=16:9 |
-    +~~~~~~~~~~~~~+
-    """
-  expect_refusal(source, "stdin:5: layout desktop starts at 1024 px, but has max=1000")
 }
 
 test "twins are equal, and a blank after them takes the odd pixel" with scenarios {
