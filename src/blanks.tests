@@ -5,7 +5,7 @@ import server/scenarios
 import ./commands { expect_report }
 import ./division
 import ./geometry { Rect }
-import ./random_pages { random_areas, random_sizing }
+import ./random_pages { random_areas, random_box }
 
 const pages_per_seed = 30
 const gap = 10
@@ -84,10 +84,10 @@ test "a row's blanks are the empty columns that no box of a neighbour's width sp
 
     // Two narrow boxes and a gap are as wide as a wide one.
     var all_boxes = List<DrawnBox>()
-    for at, area in random_areas(edit rng, sheet, 2 + rng.below(14)) {
-      var sizing = random_sizing(edit rng, rng.below(4) == 0)
-      sizing.width.least = if rng.below(2) == 0 { 100 } else { 200 + gap }
-      all_boxes.push(DrawnBox { name: "box-{at}", line: area.down.start, area, sizing })
+    for area in random_areas(edit rng, sheet, 2 + rng.below(14)) {
+      var box = random_box(edit rng, area, rng.below(4) == 0)
+      box.sizing.width.least = if rng.below(2) == 0 { 100 } else { 200 + gap }
+      all_boxes.push(box)
     }
 
     expect_blanks(division.divide(all_boxes, gap), span_of(all_boxes), all_boxes)

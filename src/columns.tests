@@ -6,21 +6,12 @@ import ./division
 import ./drawing { DrawnBox }
 import ./geometry { Rect, Span }
 import ./placement { PlacedBox }
-import ./random_pages { random_sizing }
+import ./random_pages { random_box }
 
 const pages_per_seed = 50
 const rail_lines = 36
 
 type Column = List<DrawnBox>
-
-fn random_box(edit rng: random.Rng, across: Span, down: Span) -> DrawnBox {
-  DrawnBox {
-    name: "box-{down.start}-{across.start}",
-    line: down.start,
-    area: Rect { across, down },
-    sizing: random_sizing(edit rng, rng.below(2) == 0),
-  }
-}
 
 // From the left. One is the rail, and the others have one box or two.
 fn random_columns(edit rng: random.Rng) -> List<Column> {
@@ -30,14 +21,16 @@ fn random_columns(edit rng: random.Rng) -> List<Column> {
   for at in 0..count {
     across = Span { start: 12 * at, end: 12 * at + 7 + rng.below(6) }
     if at == rail {
-      columns.push([random_box(edit rng, across, Span { start: 0, end: rail_lines })])
+      down = Span { start: 0, end: rail_lines }
+      columns.push([random_box(edit rng, Rect { across, down }, rng.below(2) == 0)])
       continue
     }
 
     var column = List<DrawnBox>(), start = 3 * rng.below(8)
     for _ in 0..1 + rng.below(2) {
       end = start + 3 + rng.below(3)
-      column.push(random_box(edit rng, across, Span { start, end }))
+      down = Span { start, end }
+      column.push(random_box(edit rng, Rect { across, down }, rng.below(2) == 0))
       start = end + rng.below(5)
     }
 

@@ -6,7 +6,7 @@ import ./drawing { DrawnBox }
 import ./geometry { Axis, Rect, Span }
 import ./json_report
 import ./page
-import ./random_pages { random_page, random_twins }
+import ./random_pages { Style, random_wireframe }
 import ./text_report
 
 data Report is Json { layouts: List<Description> }
@@ -220,7 +220,7 @@ fn Rectangles.add(edit self, part: Part, room: Rect, gap: Int) {
 // one.
 fn random_compiled(seed: u64) -> page.Page {
   var rng = random.new(seed)
-  var source = if each(false, true) { random_twins(edit rng) } else { random_page(edit rng).source }
+  var source = random_wireframe(edit rng, each(Style.all))
   source.layouts.truncate(1)
   page.compile(source)
 }

@@ -5,7 +5,7 @@ import ./drawing { DrawnBox }
 import ./geometry { Rect, Span }
 import ./page
 import ./placement
-import ./random_pages { random_page, random_twins }
+import ./random_pages { Style, random_wireframe }
 import ./wireframe
 
 const pages_per_seed = 10
@@ -22,10 +22,10 @@ fn has_twins(node: Node) -> Bool {
 }
 
 test "a page is as if each shape's height were written as a number" (seed: u64, spare: u16) {
-  is_regular = each(false, true)
+  style = each(Style.all)
   var rng = random.new(seed)
   for _ in 0..pages_per_seed {
-    var source = if is_regular { random_twins(edit rng) } else { random_page(edit rng).source }
+    var source = random_wireframe(edit rng, style)
     source.layouts.truncate(1)
     shaped = page.compile(source)
     width = shaped.versions[0].least_width() + [0, spare % 200, spare][rng.below(3)]
@@ -52,10 +52,10 @@ test "a page is as if each shape's height were written as a number" (seed: u64, 
 }
 
 test "shapes and maximums change no cut, no order and no width that's needed" (seed: u64) {
-  is_regular = each(false, true)
+  style = each(Style.all)
   var rng = random.new(seed)
   for _ in 0..pages_per_seed {
-    var source = if is_regular { random_twins(edit rng) } else { random_page(edit rng).source }
+    var source = random_wireframe(edit rng, style)
     before = outline_of(source)
     for edit layout in source.layouts {
       layout.max_width = none

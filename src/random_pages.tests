@@ -38,7 +38,17 @@ fn trimmed(edit rng: random.Rng, span: Span, least: Int) -> Span {
   Span { start, end: start + length }
 }
 
-pub fn random_sizing(edit rng: random.Rng, widens: Bool) -> Sizing {
+// A box with random sizes, which is named after its place.
+pub fn random_box(edit rng: random.Rng, area: Rect, widens: Bool) -> DrawnBox {
+  DrawnBox {
+    name: "box-{area.down.start}-{area.across.start}",
+    line: area.down.start,
+    area,
+    sizing: random_sizing(edit rng, widens),
+  }
+}
+
+fn random_sizing(edit rng: random.Rng, widens: Bool) -> Sizing {
   Sizing {
     width: Width { least: 1 + rng.below(300), stretches: widens },
     height: Height { rule: :pixels(1 + rng.below(300)), stretches: rng.below(2) == 0 },
@@ -136,8 +146,18 @@ fn random_boxes(
   boxes.sorted_by(box => (box.area.down.start, box.area.across.start))
 }
 
+// A ragged wireframe is a `random_page`, and a regular one has many twins.
+pub type Style = ragged | regular
+
+pub fn random_wireframe(edit rng: random.Rng, style: Style) -> Wireframe {
+  match style {
+    :ragged => random_page(edit rng).source
+    :regular => random_twins(edit rng)
+  }
+}
+
 // One layout that's cut into equal parts, with few different limits, so that twins are common.
-pub fn random_twins(edit rng: random.Rng) -> Wireframe {
+fn random_twins(edit rng: random.Rng) -> Wireframe {
   sheet = Rect { across: Span { start: 0, end: 576 }, down: Span { start: 0, end: 36 } }
   var layout = Layout { name: "twins", line: 1, width: 3000, gap: rng.below(30), margin: 0 }
   for at, area in equal_areas(edit rng, sheet, :across, 3) {

@@ -1,27 +1,19 @@
 // Draws many pages to the character, to test which rows stay together past a fixed sidebar.
 import random
-import ./dimensions { Height, Sizing, Width }
 import ./division
 import ./drawing { DrawnBox }
 import ./geometry { Rect, Span }
 import ./placement { PlacedBox }
-import ./random_pages { random_areas, random_sizing, with_maximum }
+import ./random_pages { random_areas, random_box, with_maximum }
 
 const page_columns = 40
 const pages_per_seed = 50
 
 type Row = List<DrawnBox>
 
-fn random_box(edit rng: random.Rng, row: Int, across: Span, stretches: Bool) -> DrawnBox {
-  DrawnBox {
-    name: "box-{row}-{across.start}",
-    line: row * 3,
-    area: Rect { across, down: Span { start: row * 3, end: row * 3 + 3 } },
-    sizing: Sizing {
-      width: Width { least: 1 + rng.below(300), stretches },
-      height: Height { rule: :pixels(1 + rng.below(300)), stretches: rng.below(2) == 0 },
-    },
-  }
+// A place in a row that's three lines high.
+fn in_row(row: Int, across: Span) -> Rect {
+  Rect { across, down: Span { start: row * 3, end: row * 3 + 3 } }
 }
 
 // Boxes side by side, with gaps or blanks between them.
@@ -30,7 +22,7 @@ fn random_row(edit rng: random.Rng, row: Int) -> Row {
   loop {
     end = start + 3 + rng.below(18)
     if end > page_columns { return boxes }
-    boxes.push(random_box(edit rng, row, Span { start, end }, rng.below(2) == 0))
+    boxes.push(random_box(edit rng, in_row(row, Span { start, end }), rng.below(2) == 0))
     start = end + rng.below(12)
   }
 }
@@ -119,7 +111,7 @@ test "a centred box that lines up with nothing is centred on any screen" (seed: 
     // The rows on one side may stay together, and then they count as one.
     if across.length() < 3 or lines_up(across, above) or lines_up(across, below) { continue }
 
-    centred = random_box(edit rng, middle, across, rng.below(2) == 0)
+    centred = random_box(edit rng, in_row(middle, across), rng.below(2) == 0)
     expect_centred(centred, above + [centred] + below, spare)
   }
 }
@@ -129,16 +121,7 @@ fn random_block(edit rng: random.Rng, across: Span, down: Span) -> List<DrawnBox
   count = rng.below(8)
   if count == 0 { return [] }
   random_areas(edit rng, Rect { across, down }, count)
-    .map(area => box_at(edit rng, area, rng.below(2) == 0))
-}
-
-fn box_at(edit rng: random.Rng, area: Rect, widens: Bool) -> DrawnBox {
-  DrawnBox {
-    name: "box-{area.down.start}-{area.across.start}",
-    line: area.down.start,
-    area,
-    sizing: random_sizing(edit rng, widens),
-  }
+    .map(area => random_box(edit rng, area, rng.below(2) == 0))
 }
 
 test "a centred box is centred between blocks of nested boxes" (seed: u64, spare: u16) {
@@ -157,7 +140,7 @@ test "a centred box is centred between blocks of nested boxes" (seed: u64, spare
     across = Span { start: page.start + blank, end: page.end - blank }
     if across.length() < 3 or lines_up(across, above) or lines_up(across, below) { continue }
 
-    centred = box_at(edit rng, Rect { across, down }, rng.below(2) == 0)
+    centred = random_box(edit rng, Rect { across, down }, rng.below(2) == 0)
     var boxes = above + [centred] + below
     expect_centred(centred, boxes, spare)
 
@@ -199,12 +182,12 @@ test "stories that run on past one sidebar or two keep the same edges" (seed: u6
     right = Span { start: story.end + 1, end: page_columns }
     rows = 2 + rng.below(5)
     var boxes = List<DrawnBox>()
-    for row in 0..rows { boxes.push(random_box(edit rng, row, story, true)) }
+    for row in 0..rows { boxes.push(random_box(edit rng, in_row(row, story), true)) }
 
     sides: List<List<Span>> = [[left], [right], [left, right]]
     for side in sides[rng.below(3)] {
       first = rng.below(rows)
-      var sidebar = random_box(edit rng, first, side, false)
+      var sidebar = random_box(edit rng, in_row(first, side), false)
       sidebar.area.down.end = boxes[first + rng.below(rows - first)].area.down.end
       boxes.push(sidebar)
     }

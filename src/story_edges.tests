@@ -8,7 +8,7 @@ import ./division
 import ./drawing { DrawnBox }
 import ./geometry { Rect, Span }
 import ./placement { PlacedBox }
-import ./random_pages { random_sizing }
+import ./random_pages { random_box }
 import ./sketches { sketched_boxes }
 
 const pages_per_seed = 30
@@ -26,19 +26,10 @@ fn random_pieces(edit rng: random.Rng, span: Span, count: Int, step: Int, gap: I
   })
 }
 
-fn random_box(edit rng: random.Rng, across: Span, down: Span, widens: Bool) -> DrawnBox {
-  DrawnBox {
-    name: "box-{down.start}-{across.start}",
-    line: down.start,
-    area: Rect { across, down },
-    sizing: random_sizing(edit rng, widens),
-  }
-}
-
 // Boxes of different heights, one under another.
 fn random_stack(edit rng: random.Rng, across: Span, down: Span, widens: Bool) -> List<DrawnBox> {
   random_pieces(edit rng, down, 1 + rng.below(5), 3, 0)
-    .map(lines => random_box(edit rng, across, lines, widens))
+    .map(lines => random_box(edit rng, Rect { across, down: lines }, widens))
 }
 
 // The stories are drawn here, with room for a sidebar on each side.
@@ -135,7 +126,7 @@ test "rows of one to three stories keep their edges, while no minimum holds a st
     var boxes = List<DrawnBox>()
     for lines in random_pieces(edit rng, stories.down, 6, 3, 0) {
       for across in random_pieces(edit rng, stories.across, 1 + rng.below(3), 9, 1) {
-        boxes.push(random_box(edit rng, across, lines, true))
+        boxes.push(random_box(edit rng, Rect { across, down: lines }, true))
       }
     }
 
