@@ -6,14 +6,10 @@ import ./commands { expect_report }
 import ./division
 import ./geometry { Rect }
 import ./random_pages { random_areas, random_box }
+import ./sketches { span_of }
 
 const pages_per_seed = 30
 const gap = 10
-
-fn span_of(boxes: [DrawnBox]) -> Span {
-  edges = boxes.flat_map(box => [box.area.across.start, box.area.across.end]).sorted()
-  Span { start: edges[0], end: edges[edges.size - 1] }
-}
 
 // Whether the column is above or below a box that has the part's fixed width, and all its columns.
 fn is_spoken_for(column: Int, part: Node, all_boxes: [DrawnBox]) -> Bool {

@@ -2,11 +2,11 @@
 import random
 import server/scenarios
 import ./commands { expect_report }
-import ./division
 import ./drawing { DrawnBox }
 import ./geometry { Rect, Span }
 import ./placement { PlacedBox }
 import ./random_pages { random_box }
+import ./screens { lay_out }
 
 const pages_per_seed = 50
 const rail_lines = 36
@@ -59,9 +59,7 @@ test "beside a rail, what's drawn wholly above or below a story stays there" (
   var rng = random.new(seed)
   for _ in 0..pages_per_seed {
     drawn = random_columns(edit rng)
-    root = division.divide(drawn.flat_map(column => column), 10)
-    screen = placement.place_page(root, 5, placement.least_width(root, 5) + spare)?.placement
-      else panic("the page fits")
+    screen = lay_out(drawn.flat_map(column => column), spare)
 
     // README.md's rule. Each column is compared with all that has become one column before it.
     var columns = copy drawn[..1]
@@ -79,7 +77,7 @@ test "beside a rail, what's drawn wholly above or below a story stays there" (
       columns[columns.size - 1].append(next)
     }
 
-    :group(:across, parts) = root.body else panic("the rail makes one row")
+    :group(:across, parts) = screen.root.body else panic("the rail makes one row")
     var divided = List<Column>()
     for part in parts {
       if part.content is :node(node) { divided.push(node.boxes()) }

@@ -7,6 +7,7 @@ import ./geometry { Axis, Rect, Span }
 import ./json_report
 import ./page
 import ./random_pages { Style, random_wireframe }
+import ./sketches { span_of }
 import ./text_report
 
 data Report is Json { layouts: List<Description> }
@@ -259,8 +260,7 @@ fn expect_drawn_shares(group: Part, boxes: [DrawnBox]) {
   axis = if group.kind == "row" { Axis.across } else { Axis.down }
   for part in group.parts.filter(each => each.kind is not "gap" | "blank") {
     inside = boxes.filter(box => part.names().has(box.name))
-    edges = inside.flat_map(box => [box.area.span(axis).start, box.area.span(axis).end]).sorted()
-    drawn = edges[edges.size - 1] - edges[0] + Int(axis is :across)
+    drawn = span_of(inside, axis).length() + Int(axis is :across)
     stretches = inside.any(box => box.sizing.stretches(axis))
     expect part.is_fixed(axis) != stretches
     expect (part.written_height() is :pixels(_))

@@ -5,6 +5,8 @@ import ./drawing { DrawnBox }
 import ./geometry { Rect, Span }
 import ./placement { PlacedBox }
 import ./random_pages { random_areas, random_box, with_maximum }
+import ./screens { lay_out }
+import ./sketches { span_of }
 
 const page_columns = 40
 const pages_per_seed = 50
@@ -27,16 +29,6 @@ fn random_row(edit rng: random.Rng, row: Int) -> Row {
   }
 }
 
-fn screen_width(boxes: [DrawnBox], spare: u16) -> Int {
-  placement.least_width(division.divide(boxes, 10), 5) + spare
-}
-
-fn boxes_on_screen(boxes: [DrawnBox], spare: u16) -> List<PlacedBox> {
-  placed = placement.place_page(division.divide(boxes, 10), 5, screen_width(boxes, spare))
-    else panic("the page fits")
-  placed.placement.boxes
-}
-
 // Whether the row is below all that's drawn above it, and above all that's drawn below it.
 fn has_own_lines(row: Row, screen: [PlacedBox]) -> Bool {
   screen.filter(box => row.has(box.drawn)).all(box => {
@@ -57,11 +49,6 @@ fn has_story_facing(row: Row, other: Row) -> Bool {
   row.any(box => box.sizing.width.stretches and faces(box, other))
 }
 
-fn ends_of(boxes: [DrawnBox]) -> Span {
-  edges = boxes.flat_map(box => [box.area.across.start, box.area.across.end]).sorted()
-  Span { start: edges[0], end: edges[edges.size - 1] }
-}
-
 fn lines_up(ends: Span, other: [DrawnBox]) -> Bool {
   other.any(box => ends.start - 2 <= box.area.across.start <= ends.start + 2)
     and other.any(box => ends.end - 2 <= box.area.across.end <= ends.end + 2)
@@ -69,8 +56,8 @@ fn lines_up(ends: Span, other: [DrawnBox]) -> Bool {
 
 // README.md's rule, for two rows of boxes side by side. It compares boxes, and cuts no columns.
 fn runs_past_sidebar(row: Row, other: Row) -> Bool {
-  (ends, page) = (ends_of(row), ends_of(row + other))
-  (left, right) = (ends.start - page.start, page.end - ends.end)
+  (ends, whole) = (span_of(row), span_of(row + other))
+  (left, right) = (ends.start - whole.start, whole.end - ends.end)
   is_centred = left >= 3 and right >= 3 and left - 1 <= right <= left + 1
   other.any(box => not box.sizing.width.stretches and not faces(box, row))
     and (has_story_facing(row, other) or has_story_facing(other, row))
@@ -88,11 +75,11 @@ test "two rows stay together exactly when the rule says so" (seed: u64) {
 }
 
 fn expect_centred(centred: DrawnBox, boxes: [DrawnBox], spare: u16) {
-  screen = boxes_on_screen(boxes, spare)
-  placed = screen.first_where(box => box.drawn == centred) else panic("every box is placed")
-  (left, right) = (placed.area.across.start, screen_width(boxes, spare) - placed.area.across.end)
+  screen = lay_out(boxes, spare)
+  placed = screen.boxes.first_where(box => box.drawn == centred) else panic("every box is placed")
+  (left, right) = (placed.area.across.start, screen.width - placed.area.across.end)
   expect (left - right).abs() <= 1
-  expect has_own_lines([centred], screen)
+  expect has_own_lines([centred], screen.boxes)
 }
 
 test "a centred box that lines up with nothing is centred on any screen" (seed: u64, spare: u16) {
@@ -104,9 +91,9 @@ test "a centred box that lines up with nothing is centred on any screen" (seed: 
     for row in 0..middle { above.append(random_row(edit rng, row)) }
     for row in middle + 1..rows { below.append(random_row(edit rng, row)) }
 
-    page = ends_of(above + below)
+    whole = span_of(above + below)
     blank = 3 + rng.below(14)
-    across = Span { start: page.start + blank, end: page.end - blank }
+    across = Span { start: whole.start + blank, end: whole.end - blank }
 
     // The rows on one side may stay together, and then they count as one.
     if across.length() < 3 or lines_up(across, above) or lines_up(across, below) { continue }
@@ -135,9 +122,9 @@ test "a centred box is centred between blocks of nested boxes" (seed: u64, spare
       random_block(edit rng, sheet, Span { start: down.end, end: down.end + 5 + rng.below(25) })
     if above.is_empty() and below.is_empty() { continue }
 
-    page = ends_of(above + below)
-    blank = 3 + rng.below(page.length() / 2)
-    across = Span { start: page.start + blank, end: page.end - blank }
+    whole = span_of(above + below)
+    blank = 3 + rng.below(whole.length() / 2)
+    across = Span { start: whole.start + blank, end: whole.end - blank }
     if across.length() < 3 or lines_up(across, above) or lines_up(across, below) { continue }
 
     centred = random_box(edit rng, Rect { across, down }, rng.below(2) == 0)
@@ -155,7 +142,7 @@ test "a row is placed below another unless a story runs on between them" (seed: 
     upper = random_row(edit rng, 0)
     lower = random_row(edit rng, 1)
     if not has_story_facing(upper, lower) and not has_story_facing(lower, upper) {
-      expect has_own_lines(lower, boxes_on_screen(upper + lower, spare))
+      expect has_own_lines(lower, lay_out(upper + lower, spare).boxes)
     }
   }
 }
@@ -169,7 +156,7 @@ test "boxes with nothing drawn beside them are placed one below another" (seed: 
       boxes.push(choices[rng.below(choices.size)])
     }
 
-    screen = boxes_on_screen(boxes, spare)
+    screen = lay_out(boxes, spare).boxes
     for box in boxes { expect has_own_lines([box], screen) }
   }
 }
@@ -192,7 +179,7 @@ test "stories that run on past one sidebar or two keep the same edges" (seed: u6
       boxes.push(sidebar)
     }
 
-    stories = boxes_on_screen(boxes, spare).filter(box => box.drawn.sizing.width.stretches)
+    stories = lay_out(boxes, spare).boxes.filter(box => box.drawn.sizing.width.stretches)
     expect stories.map(box => box.area.across) == List.filled(rows, stories[0].area.across)
   }
 }

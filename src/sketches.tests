@@ -88,6 +88,13 @@ table stroke(is_top_or_bottom: Bool, is_side: Bool, widens: Bool, lengthens: Boo
   false | false | _     | _     => ' '
 }
 
+// The characters that the boxes are drawn over. The tests' models use this, and not the program's
+// own `bounds_of`, so that they don't share its mistakes.
+pub fn span_of(boxes: [DrawnBox], axis: Axis = :across) -> Span {
+  edges = boxes.flat_map(box => [box.area.span(axis).start, box.area.span(axis).end]).sorted()
+  Span { start: edges[0], end: edges[edges.size - 1] }
+}
+
 // Lines that follow one another in a file.
 pub fn numbered(texts: [Str], first_line: Int = 1) -> List<Line> {
   List.filled_by(texts.size, at => Line { number: first_line + at, text: texts[at] })

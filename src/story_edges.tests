@@ -4,12 +4,12 @@ import random
 import server/scenarios
 import ./commands { expect_report }
 import ./dimensions { Shape }
-import ./division
 import ./drawing { DrawnBox }
 import ./geometry { Rect, Span }
 import ./placement { PlacedBox }
 import ./random_pages { random_box }
-import ./sketches { sketched_boxes }
+import ./screens { lay_out, lay_out_at }
+import ./sketches { sketched_boxes, span_of }
 
 const pages_per_seed = 30
 
@@ -58,25 +58,14 @@ fn cuts_a_sidebar(boxes: [DrawnBox]) -> Bool {
 }
 
 // Puts a masthead above the boxes, and lays them out with pixels to spare.
-fn on_screen(boxes: [DrawnBox], spare: Int) -> List<PlacedBox> {
-  edges = boxes.flat_map(box => [box.area.across.start, box.area.across.end]).sorted()
-  masthead = DrawnBox {
-    ..boxes[0],
-    name: "masthead",
-    area: Rect {
-      across: Span { start: edges[0], end: edges[edges.size - 1] },
-      down: Span { start: 0, end: 3 },
-    },
-  }
-
-  root = division.divide([masthead] + boxes, 10)
-  placed = placement.place_page(root, 5, placement.least_width(root, 5) + spare)
-    else panic("the page fits")
-  placed.placement.boxes
+fn under_masthead(boxes: [DrawnBox], spare: Int) -> List<PlacedBox> {
+  area = Rect { across: span_of(boxes), down: Span { start: 0, end: 3 } }
+  masthead = DrawnBox { ..boxes[0], name: "masthead", area }
+  lay_out([masthead] + boxes, spare).boxes
 }
 
 fn expect_same_edges(boxes: [DrawnBox], spare: Int) {
-  placed = on_screen(boxes, spare).filter(box => box.drawn.sizing.width.stretches)
+  placed = under_masthead(boxes, spare).filter(box => box.drawn.sizing.width.stretches)
   for story in placed {
     for other in placed {
       if story.drawn.area.across == other.drawn.area.across {
@@ -158,10 +147,10 @@ fn redrawn(edit rng: random.Rng, sidebars: [DrawnBox]) -> List<DrawnBox> {
 // Whether a row that ends at a sidebar's box could be centred on the page.
 fn may_centre_a_row(sidebars: [DrawnBox]) -> Bool {
   spans = sidebars.map(box => box.area.across) + [stories.across]
-  var page = stories.across
-  for span in spans { page = page.joined(span) }
+  var whole = stories.across
+  for span in spans { whole = whole.joined(span) }
   spans.any(first => spans.any(last => {
-    (left, right) = (first.start - page.start, page.end - last.end)
+    (left, right) = (first.start - whole.start, whole.end - last.end)
     (first != stories.across or last != stories.across)
       and min(left, right) >= 3
       and (left - right).abs() <= 1
@@ -182,8 +171,8 @@ test "drawing some of a sidebar's boxes narrower moves nothing, if they share a 
 
     ragged = redrawn(edit rng, sidebars)
     if may_centre_a_row(ragged) { continue }
-    expect on_screen(columns + ragged, spare).map(box => (box.drawn.name, box.area))
-      == on_screen(columns + sidebars, spare).map(box => (box.drawn.name, box.area))
+    expect under_masthead(columns + ragged, spare).map(box => (box.drawn.name, box.area))
+      == under_masthead(columns + sidebars, spare).map(box => (box.drawn.name, box.area))
   }
 }
 
@@ -202,8 +191,7 @@ fn edges_of(grid: Str, width: Int, widths: [(Str, Size)] = []) -> List<(Int, Int
 }
 
 fn edges_among(boxes: [DrawnBox], width: Int) -> List<(Int, Int)> {
-  placed = placement.place_page(division.divide(boxes, 10), 0, width) else panic("the page fits")
-  placed.placement.boxes
+  lay_out_at(boxes, width).boxes
     .filter(box => box.drawn.name is "a" | "c")
     .map(box => (box.area.across.start, box.area.across.end))
 }
