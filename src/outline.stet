@@ -74,8 +74,9 @@ fn Sheet.take_box(edit self, corner: Point) -> Outline {
     fail @mistake(corner, "'{@at(corner)}' isn't part of a box with four edges of its own")
   }
 
+  var inside = @take_joiners(corner)
   top = @edge(corner, :across)
-  left = @edge(corner, :down, is_left_side: true)
+  left = @edge(corner, :down)
   right = @edge(top.end, :down)
   bottom = @edge(left.end, :across)
   if right.end != bottom.end {
@@ -91,24 +92,40 @@ fn Sheet.take_box(edit self, corner: Point) -> Outline {
     down: Span { start: corner.row, end: bottom.end.row + 1 },
   }
 
-  inside = @text_inside(area)
+  for at, edit text in inside { text += @text_between_sides(area, corner.row + 1 + at) }
   @erase(area)
   Outline { area, stretches_across: top.stretches, stretches_down: left.stretches, inside }
 }
 
+// A joiner takes no column, so one that starts a label shares a cell with the box's left side. This
+// leaves just the side in each cell below the corner, and returns the rest, which is mostly
+// nothing.
+fn Sheet.take_joiners(edit self, corner: Point) -> List<Text> {
+  (solid, elastic) = strokes(:down)
+  var taken = List<Text>(), point = corner.next(:down)
+  loop {
+    (side, rest) = unicode.split_prefix_where(@at(point), c => not words.is_joiner(c))
+    if side != solid and side != elastic { return taken }
+    taken.push(rest)
+    @cells[point.row - 1][point.column - 1] = side
+    point = point.next(:down)
+  }
+}
+
+// The characters of a fixed edge and of a stretching one.
+table strokes(axis: Axis) -> (Str, Str) {
+  :across => ("-", "~")
+  :down   => ("|", ":")
+}
+
 data Edge { end: Point, stretches: Bool }
 
-// Follows an edge from one corner to the next. A joiner takes no column, so one that starts a label
-// can share a cell with the box's left side.
-fn Sheet.edge(self, corner: Point, axis: Axis, is_left_side: Bool = false) -> Edge {
-  (solid, elastic) = match axis {
-    :across => ("-", "~")
-    :down => ("|", ":")
-  }
-
+// Follows an edge from one corner to the next.
+fn Sheet.edge(self, corner: Point, axis: Axis) -> Edge {
+  (solid, elastic) = strokes(axis)
   var end = corner.next(axis), stretches = false
   while @at(end) != "+" {
-    stroke = if is_left_side { before_joiner(@at(end)) } else { @at(end) }
+    stroke = @at(end)
     if stroke == elastic {
       stretches = true
     } else if stroke != solid {
@@ -122,14 +139,8 @@ fn Sheet.edge(self, corner: Point, axis: Axis, is_left_side: Bool = false) -> Ed
   Edge { end, stretches }
 }
 
-fn before_joiner(cell: Str) -> Str {
-  unicode.split_prefix_where(cell, c => not words.is_joiner(c)).0
-}
-
-// Each text starts straight after the left side's own character, which may be within its cell.
-fn Sheet.text_inside(self, area: Rect) -> List<Text> {
-  rows = @cells[area.down.start..area.down.end - 2]
-  rows.map(row => copy row[area.across.start - 1..area.across.end - 2].join("")[1..])
+fn Sheet.text_between_sides(self, area: Rect, row: Int) -> Text {
+  @cells[row - 1][area.across.start..area.across.end - 2].join("")
 }
 
 fn Sheet.erase(edit self, area: Rect) {

@@ -33,6 +33,12 @@ test "characters take the columns that an editor gives them" {
     == ["天気", "cafe\u{301}"]
 }
 
+test "a joiner after the left side is in the label, and one after the right side breaks it" {
+  expect trace(numbered(["+-+", "|a|", "|\u{200d}b|", "+-+"]))[0].inside == ["a", "\u{200d}b"]
+  expect refusal(["+-+", "|\u{200d}a|\u{200d}", "+-+"])
+    == "2: at column 3, a box's edge is broken: expected '|', ':' or '+'"
+}
+
 test "a broken edge is pointed out" {
   expect refusal(["+---+", "| a  |", "+---+"])
     == "2: at column 5, a box's edge is broken: expected '|', ':' or '+'"
