@@ -38,23 +38,18 @@ pub fn parse(source: Str) -> Wireframe {
     result.layouts.all(layout => drawing.has_distinct_names(layout.boxes))
   }
 
+  // Each line is dealt with before the next is read, so the first mistake among them is reported.
   var wireframe = Wireframe {}, drawings = List<List<Line>>()
   for index, written in source.trim_prefix("\u{feff}").lines() {
     line = index + 1
-    (before, comment) = written.cut('#')
-    (text, _) = unicode.split_suffix_where(before, c => c == '\t' or is_space(c))
-    refuse_other_spaces(text, line)
-    first = text.trim().get(0)
-
-    // A line with just a comment or a statement is no part of a drawing, but an empty line is.
-    if text.is_empty() and comment is not none { continue }
-    if first is some(byte) and byte.is_letter() {
-      wireframe.declare(text.words().list(), line)
-      drawings.grow_to(wireframe.layouts.size, [])  // A heading starts a new drawing.
-    } else if edit drawings.last() is some(lines) {
-      lines.push(Line { number: line, text })
-    } else if first is not none {
-      fail Mistake { line, message: "a drawing needs a line such as 'layout phone 320' above it" }
+    match parse_line(written, line) {
+      :comment => {}
+      :heading(layout) => {
+        wireframe.add_layout(layout)
+        drawings.push([])
+      }
+      :declaration(presence, names) => wireframe.declare(presence, names, line)
+      :drawn(text) => add_to_drawing(edit drawings, Line { number: line, text })
     }
   }
 
@@ -71,6 +66,26 @@ pub fn parse(source: Str) -> Wireframe {
   wireframe
 }
 
+// What a line of the file holds. An empty line is part of a drawing, but no other kind is.
+type Entry = comment | heading(Layout) | declaration(Presence, names: List<Str>) | drawn(Str)
+
+fn parse_line(written: Str, line: Int) -> Entry {
+  text = without_comment(written) else return :comment
+  refuse_other_spaces(text, line)
+  if text.trim().get(0) is some(first) and first.is_letter() {
+    parse_statement(text.words().list(), line)
+  } else {
+    :drawn(text)
+  }
+}
+
+// Drops a line's comment and the spaces at its end. Returns none if it holds only a comment.
+fn without_comment(written: Str) -> Str? {
+  (before, comment) = written.cut('#')
+  (text, _) = unicode.split_suffix_where(before, c => c == '\t' or is_space(c))
+  if text.is_empty() and comment is not none { none } else { text }
+}
+
 fn is_space(c: Char) -> Bool { unicode.category(c) is :space_separator }
 
 // They look like the plain space, so the message gives a code point and not a quotation.
@@ -80,15 +95,31 @@ fn refuse_other_spaces(text: Str, line: Int) {
   }
 }
 
-fn Wireframe.declare(edit self, statement: [Str], line: Int) {
-  if statement[0] == "layout" { return @add_layout(parse_heading(statement[1..], line)) }
+fn parse_statement(statement: [Str], line: Int) -> Entry {
+  if statement[0] == "layout" { return :heading(parse_heading(statement[1..], line)) }
 
   presence = Presence.from_name(statement[0]) else fail Mistake {
     line,
     message: "expected layout, required or optional, not '{statement[0]}'",
   }
 
-  for word in statement[1..] {
+  :declaration(presence, copy statement[1..])
+}
+
+// Adds the line to the last heading's drawing. Above the first heading, it has to be empty.
+fn add_to_drawing(edit drawings: List<List<Line>>, take line: Line) {
+  if edit drawings.last() is some(lines) {
+    lines.push(line)
+  } else if not line.text.trim().is_empty() {
+    fail Mistake {
+      line: line.number,
+      message: "a drawing needs a line such as 'layout phone 320' above it",
+    }
+  }
+}
+
+fn Wireframe.declare(edit self, presence: Presence, names: [Str], line: Int) {
+  for word in names {
     name = words.parse_name(word, line)
     if @declared.get_or_insert(name, presence) != presence {
       fail Mistake { line, message: "{name} can't be both required and optional" }
@@ -124,11 +155,13 @@ fn parse_heading(heading: [Str], line: Int) -> Layout {
   var keys = Set<Text>()
   for setting in heading[2..] {
     (key, some(digits)) = setting.cut('=') else fail malformed
-    if key == "max" and keys.has(key) {
+    if not keys.add(key) {
+      // No key can be repeated. Only max says so, since it came later, and the others kept the hint
+      // that they had always had.
+      if key != "max" { fail malformed }
       fail Mistake { line, message: "a layout can have only one max" }
     }
 
-    if not keys.add(key) { fail malformed }
     match key {
       "gap" => layout.gap = words.parse_pixels(digits, 0, line)
       "margin" => layout.margin = words.parse_pixels(digits, 0, line)

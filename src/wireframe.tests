@@ -56,6 +56,14 @@ test "mistakes in the file's structure have their lines" {
   expect refusal("optional x\nrequired x") == "2: x can't be both required and optional"
 }
 
+test "mistakes in lines are found from the top, and before any in a drawing" {
+  (space, broken) = ("optional\u{a0}x\n", "layout a 1\n+~\n")
+  expect refusal("optional ,\n{space}")
+    == "1: ',' isn't a name: use letters and digits, with - or _"
+  expect refusal("{space}optional ,") == "1: use a plain space, and not U+00A0"
+  expect refusal("{broken}{space}") == "3: use a plain space, and not U+00A0"
+}
+
 test "a box that's left open is broken at the drawing's next line, or just below its last" {
   open = "layout a 1\n+~~~~~+\n|a h=1|\n# +~~~~~+\n"
   broken = "at column 1, a box's edge is broken: expected '|', ':' or '+'"
