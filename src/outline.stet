@@ -92,7 +92,10 @@ fn Sheet.take_box(edit self, corner: Point) -> Outline {
     down: Span { start: corner.row, end: bottom.end.row + 1 },
   }
 
-  for at, edit text in inside { text += @text_between_sides(area, corner.row + 1 + at) }
+  for at, edit text in inside {
+    for cell in @between_sides(area, corner.row + 1 + at) { text += cell }
+  }
+
   @erase(area)
   Outline { area, stretches_across: top.stretches, stretches_down: left.stretches, inside }
 }
@@ -139,8 +142,8 @@ fn Sheet.edge(self, corner: Point, axis: Axis) -> Edge {
   Edge { end, stretches }
 }
 
-fn Sheet.text_between_sides(self, area: Rect, row: Int) -> Text {
-  @cells[row - 1][area.across.start..area.across.end - 2].join("")
+fn Sheet.between_sides(self, area: Rect, row: Int) -> [Str] {
+  @cells[row - 1][area.across.start..area.across.end - 2]
 }
 
 fn Sheet.erase(edit self, area: Rect) {
