@@ -16,8 +16,8 @@
 9. Stretching stories that I draw one under another with the same edges, and that run on past the end
    of a fixed sidebar, have the same edges on the screen. If a sidebar's boxes share one `w=` and one
    edge, drawing some narrower doesn't part the stories' edges, unless it leaves a row centred.
-   README.md gives the limits under "Rows and sidebars". One is that a box which is drawn wholly above
-   or below a story joins its column, even if it's meant for a sidebar.
+   This holds apart from the cases under "Limits" in README.md. One is that a box which is drawn wholly
+   above or below a story joins its column, even if it's meant for a sidebar.
 10. Adding or removing a comment, or a whole line that holds only a comment, never changes the reading
     order, a layout or a rectangle, or whether my file is accepted, whatever spaces come before it.
     There are three exceptions: a comment that I type on an empty line uses that line up, a comment has

@@ -4,6 +4,9 @@ import json
 import server/scenarios { CommandResult, run_command, write_file }
 import ./commands { homepage, with_tool }
 
+const first_page: Str = embed "../examples/first.wire"
+const readme: Str = embed "../README.md"
+
 const small = """
   layout wide 600 gap=10 margin=5
   +~~~~~~~~~~~~+ +-------------+
@@ -79,6 +82,19 @@ test "--json writes the same as JSON" with scenarios {
     write_file("small", small)
     expect run_command("small -w 800 --json")
       == CommandResult { stdout: json.pretty(expected.join("")) + "\n" }
+  })
+}
+
+// The text as README.md shows it, as a whole block.
+fn indented(text: Str) -> Text {
+  lines = text.lines().map(line => if line.is_empty() { "" } else { "    {line}" })
+  ":\n\n{lines.join("\n")}\n\n"
+}
+
+test "README.md's first page runs as it's shown" with scenarios {
+  with_tool(() => {
+    expect readme.contains(indented(first_page))
+    expect readme.contains(indented(run_command("- --width 1200", input: first_page).stdout))
   })
 }
 

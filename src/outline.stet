@@ -101,8 +101,7 @@ fn Sheet.take_box(edit self, corner: Point) -> Outline {
 }
 
 // A joiner takes no column, so one that starts a label shares a cell with the box's left side. This
-// leaves just the side in each cell below the corner, and returns the rest, which is mostly
-// nothing.
+// leaves just the side in each cell below the corner, and returns the rest of each cell.
 fn Sheet.take_joiners(edit self, corner: Point) -> List<Text> {
   (solid, elastic) = strokes(:down)
   var taken = List<Text>(), point = corner.next(:down)
